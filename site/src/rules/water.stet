@@ -1,0 +1,100 @@
+// How the water moves from one move to the next. None of this depends on the leaves.
+import ./whirlpool { Whirlpool, smallest_size }
+
+// To drift is to let the eddies turn without making a stroke.
+pub type Move = stroke(Whirlpool) | drift
+
+pub fn Move.is_within(self, side: Int) -> Bool {
+  match self {
+    :stroke(whirlpool) => whirlpool.is_within(side)
+    :drift => true
+  }
+}
+
+// The whirlpools that act during one move, in the order that they act.
+pub data Beat { turns: List<Whirlpool> }
+
+// The eddies that this beat leaves for the next. One that's shed earlier is older.
+pub fn Beat.shed(self) -> List<Whirlpool> { @turns.flat_map(whirlpool => whirlpool.shed()) }
+
+fn is_larger(a: Whirlpool, b: Whirlpool) -> Bool { a.size > b.size }
+
+// The beat in which the waiting eddies, listed from the oldest, meet a move.
+pub fn Beat.new(eddies: [Whirlpool], move: Move) -> Beat {
+  // A stroke is younger than any eddy that was waiting for it.
+  spec oldest_first = if move is :stroke(stroke) { eddies + [stroke] } else { eddies }
+
+  // Each whirlpool acts once, from largest to smallest, with the older first on a tie.
+  claim is_permutation(result.turns, oldest_first)
+  claim every j in 0..result.turns.size {
+    every i in 0..j { result.turns[i].size >= result.turns[j].size }
+  }
+
+  claim keeps_ties(result.turns, oldest_first, is_larger)
+
+  var turns: List<Whirlpool> = eddies
+  if move is :stroke(stroke) { turns.push(stroke) }
+  turns.sort_with(is_larger)
+  Beat { turns }
+}
+
+// All that the water has done in a pond that's `side` cells across, and the eddies that are
+// waiting.
+pub type Water {
+  pub readonly side: Size,
+  pub readonly beats: List<Beat>,
+  pub readonly eddies: List<Whirlpool>,
+}
+  // No whirlpool ever reaches over the bank.
+  claim every beat in @beats { beat.turns.all(whirlpool => whirlpool.is_within(@side)) }
+  claim every eddy in @eddies { eddy.is_within(@side) }
+
+// The water after `moves`, starting from calm.
+pub fn Water.new(side: Size, moves: [Move]) -> Water {
+  require moves.all(move => move.is_within(side))
+  claim result.side == side
+
+  var water = Water { side, beats: [], eddies: [] }
+  for move in moves { water.advance(move) }
+  water
+}
+
+pub fn Water.is_calm(self) -> Bool { @eddies.is_empty() }
+
+// Every turn so far, in order.
+pub fn Water.turns(self) -> List<Whirlpool> {
+  claim result.all(whirlpool => whirlpool.is_within(@side))
+
+  @beats.flat_map(beat => beat.turns)
+}
+
+pub fn Water.advance(edit self, move: Move) {
+  require move.is_within(@side)
+  claim @side == old @side
+  claim @beats == old @beats + [Beat(old @eddies, move)]
+  claim @eddies == Beat(old @eddies, move).shed()
+
+  beat = Beat(@eddies, move)
+  @eddies = beat.shed()
+  @beats.push(beat)
+}
+
+// The water once it has been left to drift until the last eddy dies.
+pub fn Water.settled(self) -> Water {
+  claim terminates
+  claim result.is_calm() and result.side == @side
+
+  var water = copy self
+
+  // No eddy is wider than the pond, and each drift leaves them all one smaller.
+  var widest: Int = @side
+  while widest >= smallest_size and not water.is_calm() {
+    invariant water.side == @side
+    invariant every eddy in water.eddies { eddy.size <= widest }
+
+    water.advance(:drift)
+    widest -= 1
+  }
+
+  water
+}
