@@ -1,0 +1,86 @@
+// One try at a puzzle. Only the moves are kept, and the water and the leaves follow from them.
+import ./pond { Pond }
+import ./puzzle { Puzzle, stroke_sizes }
+import ./water { Move, Water }
+
+pub type Verdict =
+  // There are eddies left, so the picture isn't judged yet.
+  | stirring
+  // The water is calm and the picture is wrong, but there are strokes left.
+  | unfinished
+  | solved
+  | missed
+
+pub type Game { pub readonly puzzle: Puzzle, pub readonly moves: List<Move> }
+  claim @moves.all(move => move.is_within(@puzzle.start.side))
+
+pub fn Game.new(puzzle: Puzzle) -> Game { Game { puzzle, moves: [] } }
+
+pub fn Game.side(self) -> Size { @puzzle.start.side }
+
+pub fn Game.strokes_left(self) -> Int { @puzzle.paddles().size - stroke_sizes(@moves).size }
+
+pub fn Game.paddles_left(self, size: Int) -> Int {
+  @puzzle.paddles().count(it => it == size) - stroke_sizes(@moves).count(it => it == size)
+}
+
+// After the last stroke there's nothing left to choose, so the water settles by itself.
+pub fn Game.water(self) -> Water {
+  claim result.side == @side()
+  claim if @strokes_left() == 0 { result.is_calm() }
+
+  water = Water(@side(), @moves)
+  if @strokes_left() == 0 { water.settled() } else { water }
+}
+
+pub fn Game.pond(self) -> Pond { @puzzle.start.after(@water().turns()) }
+
+// Where the leaves would come to rest after `move`, if no other stroke followed.
+pub fn Game.forecast(self, move: Move) -> Pond {
+  require move.is_within(@side())
+
+  @puzzle.start.after(Water(@side(), @moves + [move]).settled().turns())
+}
+
+pub fn Game.verdict(self) -> Verdict {
+  // The picture is judged only after the last eddy dies, and then it always is.
+  claim (result == :solved) == (@water().eddies.is_empty() and @pond().shows(@puzzle.target))
+
+  // Nobody is told that they've lost while they still have a stroke, or an eddy could still help.
+  claim if result == :missed { @strokes_left() == 0 and @water().eddies.is_empty() }
+
+  // The puzzle's own moves win it.
+  claim if @moves == @puzzle.solution { result == :solved }
+
+  if not @water().is_calm() { return :stirring }
+  if @pond().shows(@puzzle.target) { return :solved }
+  if @strokes_left() == 0 { :missed } else { :unfinished }
+}
+
+pub fn Game.is_over(self) -> Bool { @verdict() is :solved | :missed }
+
+pub fn Game.allows(self, move: Move) -> Bool {
+  match move {
+    :drift => not @water().is_calm()
+    :stroke(stroke) =>
+      stroke.is_within(@side()) and @paddles_left(stroke.size) > 0 and not @is_over()
+  }
+}
+
+// Returns false, and does nothing, if the move isn't allowed.
+pub fn Game.play(edit self, move: Move) -> Bool {
+  claim result == old @allows(move)
+  claim identical(@puzzle, old @puzzle)
+  claim @moves == if result { old @moves + [move] } else { old @moves }
+
+  // A picture that's been won can't be spoiled by another move.
+  claim if old @verdict() == :solved { not result }
+
+  if not @allows(move) { return false }
+  @moves.push(move)
+  true
+}
+
+pub fn Game.undo(edit self) { _ = @moves.pop() }
+
+pub fn Game.restart(edit self) { @moves.clear() }

@@ -1,0 +1,31 @@
+// A jumbled pond, the picture that's wanted, and one way to get there.
+import ./picture { Picture }
+import ./pond { Pond }
+import ./water { Move, Water }
+
+pub type Puzzle {
+  pub readonly start: Pond,
+  pub readonly target: Picture,
+  pub readonly solution: List<Move>,
+}
+  // Every target comes from real strokes: they fit in the pond, and once their last eddy has died
+  // the leaves show the picture.
+  claim @start.side == @target.side()
+  claim @solution.all(move => move.is_within(@start.side))
+  claim @start.after(Water(@start.side, @solution).settled().turns()).shows(@target)
+
+// Jumbles the picture by running all that `solution` stirs up backward, eddies and all.
+pub fn Puzzle.new(target: Picture, solution: [Move]) -> Puzzle {
+  require solution.all(move => move.is_within(target.side()))
+  claim result.target == target and result.solution == solution
+
+  turns = Water(target.side(), solution).settled().turns()
+  Puzzle { start: Pond(target).before(turns), target, solution }
+}
+
+// The sizes of the strokes that the player is given, which are those of the solution.
+pub fn Puzzle.paddles(self) -> List<Int> { stroke_sizes(@solution) }
+
+pub fn stroke_sizes(moves: [Move]) -> List<Int> {
+  moves.filter_map(move => if move is :stroke(stroke) { some(stroke.size) } else { none })
+}
