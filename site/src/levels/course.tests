@@ -1,0 +1,17 @@
+import ../rules/game { Game }
+import ../rules/helpers { played }
+
+test "each pond starts jumbled, and the game takes every move of its solution and is won" {
+  level = levels[each(0..levels.size)]
+  expect Game(level.puzzle()).verdict() == :unfinished
+  expect played(level.puzzle(), level.solution).verdict() == :solved
+}
+
+test "no two ponds have the same name" { expect Set.of(levels.map(level => level.name)).size == 15 }
+
+test "the sailboat's strokes miss with a drift between them, and the tulip's miss without" {
+  (sailboat, tulip) = (levels[3], levels[4])
+  slow = [sailboat.solution[0], :drift, sailboat.solution[1]]
+  expect played(sailboat.puzzle(), slow).verdict() == :missed
+  expect played(tulip.puzzle(), tulip.solution.filter(move => move != :drift)).verdict() == :missed
+}
