@@ -56,7 +56,12 @@ main {
   grid-area: pond;
   width: 100%;
   aspect-ratio: 1;
+  border-radius: 7%;
+  touch-action: none;
+  -webkit-tap-highlight-color: transparent;
 }
+
+#pond.playable { cursor: pointer }
 
 main > hgroup { grid-area: title }
 
@@ -92,4 +97,79 @@ main h2 {
 .mosaic {
   display: block;
   width: 100%;
+}
+
+.controls {
+  grid-area: controls;
+  display: grid;
+  gap: 0.75rem;
+  align-content: start;
+}
+
+.picker {
+  display: grid;
+  grid-template-columns: 3.5rem 1fr;
+  align-items: center;
+}
+
+.picker > span {
+  font-size: 0.875rem;
+  color: var(--muted-foreground);
+}
+
+.picker .segmented {
+  display: flex;
+  width: 100%;
+  background: var(--card);
+}
+
+.picker button {
+  flex: auto;
+  min-height: 2.4rem;
+  padding-inline: 0.4rem;
+}
+
+.picker button[aria-pressed="true"] {
+  background: #23505a;
+  color: var(--foreground);
+}
+
+.picker small { color: var(--muted-foreground) }
+
+.tools {
+  display: grid;
+  grid-auto-flow: column;
+  grid-auto-columns: 1fr;
+  gap: 0.5rem;
+}
+
+.tools button {
+  min-height: 2.6rem;
+  padding-inline: 0.25rem;
+  border-color: #24454d;
+  background: var(--card);
+}
+
+.standing {
+  display: flex;
+  align-items: center;
+  gap: 0.75rem;
+  min-height: 4.75rem;
+  padding: 0.6rem 1rem;
+  border: 1px solid #24454d;
+  border-radius: var(--radius);
+}
+
+.standing p {
+  flex: 1;
+  margin: 0;
+  font-size: 1rem;
+  line-height: 1.35;
+}
+
+.standing button { min-height: 2.75rem }
+
+.standing.solved {
+  border-color: var(--sunlight);
+  background: rgb(247 211 114 / 0.1);
 }

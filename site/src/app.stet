@@ -1,4 +1,6 @@
 import ./play/session
+import ./views/controls { PaddlePicker, SpinPicker, Tools }
+import ./views/status { Status }
 import ./views/mosaic { Mosaic }
 import ./views/pond_canvas { PondCanvas }
 
@@ -18,6 +20,12 @@ view Page() {
           <Mosaic picture={session.game.puzzle.target} label="The picture to make"/>
           <figcaption>"The picture"</figcaption>
         </figure>
+      </div>
+      <div class="controls">
+        <PaddlePicker/>
+        <SpinPicker/>
+        <Tools/>
+        <Status/>
       </div>
     </main>
   </div>

@@ -1,13 +1,69 @@
 import test_tabs { css }
-import ./helpers { open_pond, painted_leaves, tiles }
+import ./helpers {
+  aim_at, let_water_rest, open_pond, painted_leaves, pixels, status, stroke_at, tiles,
+}
 
 with test_tabs
 
 const heart = ".RR.RR. RWRRRRR RWRRRRR RRRRRRR .RRRRR. ..RRR.. ...R..."
+const jumbled_heart = ".RR.RR. RWRRRRR RWRRRRR RRRRRRR .RRR... ..RRRR. ...RR.."
+const won = "The water is still, and the picture is whole."
 
 test "the first screen shows a jumbled heart, and the picture that's wanted" {
   tab = open_pond()
   expect tab.texts(css("h2")) == ["Heart"]
   expect tiles(tab, "#target", 7) == heart
-  expect painted_leaves(tab, 7) == ".RR.RR. RWRRRRR RWRRRRR RRRRRRR .RRR... ..RRRR. ...RR.."
+  expect painted_leaves(tab, 7) == jumbled_heart
+  expect status(tab) == "Calm water, with 4 leaves out of place."
+}
+
+test "one clockwise click mends the heart" {
+  tab = open_pond()
+  stroke_at(tab, 3, 4, 4)
+  expect status(tab) == won
+  expect painted_leaves(tab, 7) == heart
+}
+
+test "a stroke in the wrong place misses, and Try again puts every leaf back" {
+  tab = open_pond()
+  stroke_at(tab, 3, 0, 0)
+  expect painted_leaves(tab, 7) == "RW..RR. RRRRRRR RWRRRRR RRRRRRR .RRR... ..RRRR. ...RR.."
+  expect status(tab) == "The water is still, with 8 leaves out of place."
+  expect tab.is_disabled("3 by 3 paddle, 0 left")
+  tab.click("Try again")
+  let_water_rest(tab)
+  expect painted_leaves(tab, 7) == jumbled_heart
+  expect tab.is_enabled("3 by 3 paddle, 1 left") and tab.is_disabled("Undo")
+}
+
+test "a right click flips the spin, and makes no stroke" {
+  tab = open_pond()
+  tab.right_click(css("#pond"))
+  expect tab.attribute("Counterclockwise", "aria-pressed") == "true"
+  expect tab.is_disabled("Undo")
+}
+
+test "a press that's dragged off the pond makes no stroke" {
+  tab = open_pond()
+  aim_at(tab, 3, 4, 4)
+  tab.pointer_down()
+  tab.point_at(css("#pond"), 900.0, 20.0)
+  tab.pointer_up()
+  expect tab.is_disabled("Undo")
+}
+
+test "a finger only aims, even if it's interrupted, and the Stroke button makes the stroke" {
+  tab = open_pond()
+  tab.tap(css("#pond"))
+  tab.finger_down(css("#pond"), 100.0, 100.0)
+  tab.cancel_touch()
+  expect tab.is_disabled("Undo")
+  corner = pixels(tab.bounding_box(css("#pond")).width, 7, 6.9)
+  tab.finger_down(css("#pond"), 100.0, 100.0)
+  tab.finger_move(css("#pond"), corner, corner)
+  tab.finger_up()
+  expect tab.is_disabled("Undo")
+  tab.tap("Stroke")
+  let_water_rest(tab)
+  expect status(tab) == won
 }

@@ -15,6 +15,25 @@ pub fn pixels(canvas_width: F64, side: Int, cells: F64) -> F64 {
   canvas_width * (0.065 + 0.87 * cells / F64(side))
 }
 
+// Points the mouse at the middle of a square.
+pub fn aim_at(tab: BrowserTab, size: Int, left: Int, top: Int, side: Int = 7) {
+  (width, half) = (tab.bounding_box(css("#pond")).width, F64(size) / 2.0)
+  x = pixels(width, side, F64(left) + half)
+  tab.point_at(css("#pond"), x, pixels(width, side, F64(top) + half))
+}
+
+// Clicks a square, and gives the water time to come to rest.
+pub fn stroke_at(tab: BrowserTab, size: Int, left: Int, top: Int, side: Int = 7) {
+  aim_at(tab, size, left, top, side: side)
+  tab.pointer_down()
+  tab.pointer_up()
+  let_water_rest(tab)
+}
+
+pub fn let_water_rest(tab: BrowserTab) { wait(400ms) }
+
+pub fn status(tab: BrowserTab) -> Text { tab.texts(css(".standing p")).join("") }
+
 const inks = [
   (".", "green", 38, 105, 79),
   ("R", "red", 229, 72, 77),

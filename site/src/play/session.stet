@@ -1,6 +1,67 @@
 // The game that's being played, and all that the player can do to it.
 import ../levels/course
 import ../rules/game { Game }
+import ../rules/water { Move }
+import ../rules/whirlpool { Spin, Whirlpool }
+import ./layout { Point }
+import ./paddle { Grip, Paddle }
 
 pub var level = course.levels[0]
 pub var game = Game(course.levels[0].puzzle())
+pub var paddle = Paddle { size: 3 }
+
+pub live verdict = @game.verdict()
+pub live is_over = @game.is_over()
+
+// The sizes of paddle that haven't been used up, from the smallest.
+pub live sizes_left = @game.sizes_left()
+
+// The stroke that the player is about to make.
+pub live aimed: Whirlpool? = if @paddle.grip == :lifted or @is_over {
+  none
+} else {
+  some(@paddle.stroke(@game.side()))
+}
+
+pub fn hold_paddle(point: Point, grip: Grip) { @paddle = Paddle { ..@paddle, point, grip } }
+
+pub fn lift_paddle() { @paddle.grip = :lifted }
+
+pub fn nudge_paddle(across: F64, down: F64) { @paddle.nudge(across, down, @game.side()) }
+
+pub fn choose_spin(spin: Spin) { @paddle.spin = spin }
+
+pub fn flip_spin() { choose_spin(@paddle.spin.opposite()) }
+
+pub fn choose_size(size: Int) { @paddle.size = size }
+
+pub fn choose_next_size() {
+  choose_size(
+    @sizes_left.first_where(size => size > @paddle.size) else @sizes_left.first() else return
+  )
+}
+
+pub fn stroke() {
+  play(:stroke(@aimed else return))
+
+  // A second tap or key press mustn't spend another stroke on the same square.
+  if @paddle.grip == :placed { lift_paddle() }
+}
+
+pub fn drift() { play(:drift) }
+
+fn play(move: Move) {
+  if @game.play(move) { keep_usable_paddle() }
+}
+
+// Hands back the paddle of the stroke that's undone, since that's the one to try again with.
+pub fn undo() {
+  if @game.moves.last() is some(:stroke(undone)) { choose_size(undone.size) }
+  @game.undo()
+}
+
+pub fn restart() { @game.restart() }
+
+fn keep_usable_paddle() {
+  if not @sizes_left.has(@paddle.size) { choose_next_size() }
+}

@@ -24,6 +24,10 @@ pub fn Game.paddles_left(self, size: Int) -> Int {
   @puzzle.paddles().count(it => it == size) - stroke_sizes(@moves).count(it => it == size)
 }
 
+pub fn Game.sizes_left(self) -> List<Int> {
+  @puzzle.paddle_sizes().filter(size => @paddles_left(size) > 0)
+}
+
 // After the last stroke there's nothing left to choose, so the water settles by itself.
 pub fn Game.water(self) -> Water {
   claim result.side == @side()

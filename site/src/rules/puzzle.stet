@@ -26,6 +26,9 @@ pub fn Puzzle.new(target: Picture, solution: [Move]) -> Puzzle {
 // The sizes of the strokes that the player is given, which are those of the solution.
 pub fn Puzzle.paddles(self) -> List<Int> { stroke_sizes(@solution) }
 
+// Each of those sizes once, from the smallest.
+pub fn Puzzle.paddle_sizes(self) -> List<Int> { Set.of(@paddles()).keys().sorted() }
+
 pub fn stroke_sizes(moves: [Move]) -> List<Int> {
   moves.filter_map(move => if move is :stroke(stroke) { some(stroke.size) } else { none })
 }

@@ -1,0 +1,68 @@
+import icons { Icon }
+import ../play/session
+import ../rules/whirlpool { Spin }
+
+pub view PaddlePicker() {
+  live sizes = session.game.puzzle.paddle_sizes()
+
+  <div class="picker" role="group" aria-label="Paddle">
+    <span>"Paddle"</span>
+    <div class="segmented">
+      for size in @sizes {
+        left = session.game.paddles_left(size)
+        <button
+          aria-label="{size} by {size} paddle, {left} left"
+          aria-pressed={left > 0 and size == session.paddle.size}
+          disabled={left == 0 or session.is_over}
+          on.click={session.choose_size(size)}
+        >
+          "{size}×{size}"
+          <small>"{left} left"</small>
+        </button>
+      }
+    </div>
+  </div>
+}
+
+pub view SpinPicker() {
+  <div class="picker" role="group" aria-label="Spin">
+    <span>"Spin"</span>
+    <div class="segmented">
+      <SpinButton spin={:clockwise} label="Clockwise"><Icon name={icons.rotate_cw}/></SpinButton>
+      <SpinButton spin={:counterclockwise} label="Counterclockwise">
+        <Icon name={icons.rotate_ccw}/>
+      </SpinButton>
+    </div>
+  </div>
+}
+
+view SpinButton(spin: Spin, label: Str, children: view()) {
+  <button
+    aria-label={label}
+    aria-pressed={session.paddle.spin == spin}
+    disabled={session.is_over}
+    on.click={session.choose_spin(spin)}
+  >
+    children()
+    <span class="wide-only">{label}</span>
+  </button>
+}
+
+pub view Tools() {
+  live is_at_start = session.game.moves.is_empty()
+
+  <div class="tools">
+    <button disabled={session.verdict != :stirring} on.click={session.drift()}>
+      <Icon name={icons.waves}/>
+      "Drift"
+    </button>
+    <button disabled={@is_at_start} on.click={session.undo()}>
+      <Icon name={icons.undo_2}/>
+      "Undo"
+    </button>
+    <button disabled={@is_at_start} on.click={session.restart()}>
+      <Icon name={icons.rewind}/>
+      "Restart"
+    </button>
+  </div>
+}

@@ -1,0 +1,24 @@
+// Says how the game stands, and offers the natural thing to do next.
+import ../play/session
+
+live message: Text = match session.verdict {
+  :solved => "The water is still, and the picture is whole."
+  :missed => "The water is still, with {misplaced_leaves()} out of place."
+  :stirring => "{session.game.water().eddies.size} eddies will turn on your next move."
+  :unfinished => "Calm water, with {misplaced_leaves()} out of place."
+}
+
+fn misplaced_leaves() -> Text {
+  session.game.pond().misplaced_count(session.game.puzzle.target).with_noun("leaf", "leaves")
+}
+
+pub view Status() {
+  <div class="standing {session.verdict.name}">
+    <p role="status">{@message}</p>
+    if session.verdict == :missed {
+      <button class="primary" on.click={session.restart()}>"Try again"</button>
+    } else if session.aimed is not none and session.paddle.grip == :placed {
+      <button class="primary" on.click={session.stroke()}>"Stroke"</button>
+    }
+  </div>
+}
