@@ -1,4 +1,4 @@
-import test_tabs { css }
+import test_tabs { css, wait }
 import ./helpers {
   aim_at, let_water_rest, open_pond, painted_leaves, pixels, status, stroke_at, tiles,
 }
@@ -66,4 +66,17 @@ test "a finger only aims, even if it's interrupted, and the Stroke button makes 
   tab.tap("Stroke")
   let_water_rest(tab)
   expect status(tab) == won
+}
+
+test "the verdict waits for the leaves, and an undo in the middle of a turn runs it back" {
+  tab = open_pond()
+  aim_at(tab, 3, 4, 4)
+  tab.pointer_down()
+  tab.pointer_up()
+  wait(400ms)
+  expect status(tab) == "The water is turning…"
+  tab.click("Undo")
+  let_water_rest(tab)
+  expect painted_leaves(tab, 7) == jumbled_heart
+  expect status(tab) == "Calm water, with 4 leaves out of place."
 }

@@ -1,5 +1,5 @@
 // Ways to read the page back, as a player would see it.
-import test_tabs { BrowserTab, TestColor, css, open_blank_tab, wait }
+import test_tabs { BrowserTab, TestColor, becomes_true, css, open_blank_tab, wait }
 
 // Frames are slow in a test's browser, and nothing that's tested depends on how many there are.
 pub fn open_pond(address: Str = "/") -> BrowserTab {
@@ -30,7 +30,9 @@ pub fn stroke_at(tab: BrowserTab, size: Int, left: Int, top: Int, side: Int = 7)
   let_water_rest(tab)
 }
 
-pub fn let_water_rest(tab: BrowserTab) { wait(400ms) }
+pub fn let_water_rest(tab: BrowserTab) {
+  expect becomes_true(30s, () => tab.attribute(css("#pond"), "aria-busy") != "true")
+}
 
 pub fn status(tab: BrowserTab) -> Text { tab.texts(css(".standing p")).join("") }
 

@@ -1,9 +1,6 @@
 import browser
-import ../rules/picture { Color }
 import ./species { species_of }
-
-// A leaf as it's drawn. Its middle is at `x` and `y`, which are measured in cells.
-pub data Sprite { color: Color, x: F64, y: F64, angle: F64, scale: F64 = 1.0 }
+import ./sprites { Sprite }
 
 pub fn paint_leaf(pen: CanvasRenderingContext2D, sprite: Sprite) {
   species = species_of(sprite.color)

@@ -1,16 +1,22 @@
 // The game that's being played, and all that the player can do to it.
 import ../levels/course
-import ../rules/game { Game }
+import ../rules/game { Game, Verdict }
 import ../rules/water { Move }
 import ../rules/whirlpool { Spin, Whirlpool }
 import ./layout { Point }
+import ./motion { Motion }
 import ./paddle { Grip, Paddle }
 
 pub var level = course.levels[0]
 pub var game = Game(course.levels[0].puzzle())
 pub var paddle = Paddle { size: 3 }
+pub var motion = Motion(course.levels[0].puzzle().start)
 
-pub live verdict = @game.verdict()
+pub live water = @game.water()
+pub live is_at_rest = @motion.has_reached(@water.beats)
+
+// The game knows its verdict at once, but the player isn't told until the leaves have stopped.
+pub live verdict: Verdict? = if @is_at_rest { some(@game.verdict()) } else { none }
 pub live is_over = @game.is_over()
 
 // The sizes of paddle that haven't been used up, from the smallest.
@@ -21,6 +27,10 @@ pub live aimed: Whirlpool? = if @paddle.grip == :lifted or @is_over {
   none
 } else {
   some(@paddle.stroke(@game.side()))
+}
+
+pub fn let_time_pass(seconds: F64) {
+  if not @is_at_rest { _ = @motion.advance(@water.beats, seconds) }
 }
 
 pub fn hold_paddle(point: Point, grip: Grip) { @paddle = Paddle { ..@paddle, point, grip } }

@@ -16,6 +16,10 @@ pub table Spin.opposite(self) -> Spin {
   :counterclockwise => :clockwise
 }
 
+pub fn Spin.sign(self) -> Int {
+  if self == :clockwise { 1 } else { -1 }
+}
+
 pub data Whirlpool { left: Int, top: Int, size: Int, spin: Spin } where size >= smallest_size
 
 pub fn Whirlpool.covers(self, cell: Cell) -> Bool {
@@ -24,6 +28,13 @@ pub fn Whirlpool.covers(self, cell: Cell) -> Bool {
 
 pub fn Whirlpool.is_within(self, side: Int) -> Bool {
   0 <= @left and @left + @size <= side and 0 <= @top and @top + @size <= side
+}
+
+pub fn Whirlpool.overlaps(self, other: Whirlpool) -> Bool {
+  claim every cell: Cell { result or not (@covers(cell) and other.covers(cell)) }
+
+  max(@left, other.left) < min(@left + @size, other.left + other.size)
+    and max(@top, other.top) < min(@top + @size, other.top + other.size)
 }
 
 pub fn Whirlpool.reversed(self) -> Whirlpool { Whirlpool { ..self, spin: @spin.opposite() } }

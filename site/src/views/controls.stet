@@ -52,7 +52,7 @@ pub view Tools() {
   live is_at_start = session.game.moves.is_empty()
 
   <div class="tools">
-    <button disabled={session.verdict != :stirring} on.click={session.drift()}>
+    <button disabled={session.water.is_calm()} on.click={session.drift()}>
       <Icon name={icons.waves}/>
       "Drift"
     </button>

@@ -3,11 +3,21 @@ import ../paint/scene { paint_scene }
 import ../play/layout { point_at }
 import ../play/session
 
+// A hidden tab gets no frames, and shouldn't skip ahead when it's shown again.
+const longest_frame_ms = 250.0
+
 fn animate(canvas: HTMLCanvasElement) {
   pen = canvas.get_context("2d") else return
+  var last_frame = await Window.next_frame()
   loop {
     now = await Window.next_frame()
-    paint_scene(pen, session.game.pond(), now / 1000.0)
+    seconds = (now - last_frame).clamp(0.0, longest_frame_ms) / 1000.0
+    last_frame = now
+
+    // For someone who has asked for less motion, the leaves lie still and each turn is a jump.
+    is_still = Window.matches_media("(prefers-reduced-motion: reduce)")
+    session.let_time_pass(if is_still { 1.0 } else { seconds })
+    paint_scene(pen, session.motion, if is_still { 0.0 } else { now / 1000.0 })
   }
 }
 
@@ -31,6 +41,7 @@ pub view PondCanvas() {
     id="pond"
     role="application"
     aria-label="The millpond"
+    aria-busy={not session.is_at_rest}
     tabindex="0"
     class.playable={not session.is_over}
     on.mount={await animate(element)}

@@ -2,10 +2,11 @@
 import ../play/session
 
 live message: Text = match session.verdict {
-  :solved => "The water is still, and the picture is whole."
-  :missed => "The water is still, with {misplaced_leaves()} out of place."
-  :stirring => "{session.game.water().eddies.size} eddies will turn on your next move."
-  :unfinished => "Calm water, with {misplaced_leaves()} out of place."
+  none => "The water is turning…"
+  some(:solved) => "The water is still, and the picture is whole."
+  some(:missed) => "The water is still, with {misplaced_leaves()} out of place."
+  some(:stirring) => "{session.water.eddies.size} eddies will turn on your next move."
+  some(:unfinished) => "Calm water, with {misplaced_leaves()} out of place."
 }
 
 fn misplaced_leaves() -> Text {
@@ -13,7 +14,7 @@ fn misplaced_leaves() -> Text {
 }
 
 pub view Status() {
-  <div class="standing {session.verdict.name}">
+  <div class="standing" class.solved={session.verdict == :solved}>
     <p role="status">{@message}</p>
     if session.verdict == :missed {
       <button class="primary" on.click={session.restart()}>"Try again"</button>

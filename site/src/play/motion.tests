@@ -1,0 +1,57 @@
+import ../levels/course
+import ../rules/game { Game }
+import ../rules/helpers { clockwise, counterclockwise, drawing }
+import ../rules/water { Water }
+import ../rules/whirlpool { Spin }
+
+type Place = Int where 0 <= it <= 3
+type Width = Int where 3 <= it <= 5
+type Step = stroke(Width, Place, Place, Spin) | drift | undo | restart | watch(u8)
+
+fn take_step(edit game: Game, step: Step) {
+  match step {
+    :stroke(size, left, top, spin) => _ = game.play(:stroke(Whirlpool { left, top, size, spin }))
+    :drift => _ = game.play(:drift)
+    :undo => game.undo()
+    :restart => game.restart()
+    :watch(_) => {}
+  }
+}
+
+test "however play interrupts it, what's shown comes to rest as the game stands" (
+  steps: List<Step>,
+) {
+  var game = Game(course.levels[14].puzzle())
+  var motion = Motion(game.puzzle.start)
+  for step in steps {
+    take_step(edit game, step)
+    if step is :watch(frames) {
+      goal = game.water().beats
+      for _ in 0..frames / 8 { _ = motion.advance(goal, 0.1) }
+    }
+  }
+
+  water = game.water()
+  for _ in 0..500 { _ = motion.advance(water.beats, 0.2) }
+  expect motion.has_reached(water.beats)
+  expect motion.pond == game.pond() and motion.waiting() == water.eddies
+}
+
+test "whirlpools that overlap take turns, and one that's apart doesn't wait" {
+  (large, inside, apart) = (clockwise(3, 0, 0), clockwise(2, 1, 1), counterclockwise(2, 3, 0))
+  goal = [Beat { turns: [large, inside, apart] }]
+  var motion = Motion(Pond(drawing("RO... GW... ..... ..... .....")))
+  expect motion.advance(goal, 0.1) == [large, apart]
+  expect motion.waiting() == [inside]
+  expect motion.advance(goal, 1.0).is_empty()
+  expect motion.waiting() == large.shed() + [inside]
+  expect motion.advance(goal, 0.1) == [inside]
+}
+
+test "a leaf turns with its square, and turns back when that's undone" {
+  var motion = Motion(Pond(drawing("RO. GW. ...")))
+  _ = motion.advance(Water(3, [:stroke(counterclockwise(2, 1, 0))]).beats, 1.0)
+  expect motion.quarters == [0, -1, -1, 0, -1, -1, 0, 0, 0]
+  _ = motion.advance([], 1.0)
+  expect motion.quarters.all(count => count == 0)
+}
