@@ -72,6 +72,14 @@ main h2 {
   font-weight: 500;
 }
 
+.caption {
+  margin: 0;
+  font-size: 0.75rem;
+  letter-spacing: 0.12em;
+  text-transform: uppercase;
+  color: var(--sunlight);
+}
+
 .advice {
   min-height: 3em;
   margin: 0.25rem 0 0;
@@ -172,4 +180,22 @@ main h2 {
 .standing.solved {
   border-color: var(--sunlight);
   background: rgb(247 211 114 / 0.1);
+}
+
+dialog {
+  width: min(38rem, 100vw - 1.5rem);
+  max-width: none;
+}
+
+.dialog-header {
+  display: flex;
+  align-items: center;
+  justify-content: space-between;
+}
+
+.dialog-header h2 {
+  margin: 0;
+  font-family: var(--font-heading);
+  font-size: 1.7rem;
+  font-weight: 500;
 }

@@ -36,41 +36,42 @@ pub fn let_water_rest(tab: BrowserTab) {
 
 pub fn status(tab: BrowserTab) -> Text { tab.texts(css(".standing p")).join("") }
 
+data Ink { letter: Text, name: Text, color: TestColor }
+
 const inks = [
-  (".", "green", 38, 105, 79),
-  ("R", "red", 229, 72, 77),
-  ("O", "orange", 245, 143, 51),
-  ("G", "gold", 251, 212, 75),
-  ("W", "white", 241, 243, 230),
-  ("V", "violet", 164, 120, 236),
+  Ink { letter: ".", name: "green", color: TestColor { r: 38, g: 105, b: 79 } },
+  Ink { letter: "R", name: "red", color: TestColor { r: 229, g: 72, b: 77 } },
+  Ink { letter: "O", name: "orange", color: TestColor { r: 245, g: 143, b: 51 } },
+  Ink { letter: "G", name: "gold", color: TestColor { r: 251, g: 212, b: 75 } },
+  Ink { letter: "W", name: "white", color: TestColor { r: 241, g: 243, b: 230 } },
+  Ink { letter: "V", name: "violet", color: TestColor { r: 164, g: 120, b: 236 } },
 ]
 
-fn nearest_letter(color: TestColor) -> Text {
-  nearest = inks.min_by(((_, _, r, g, b)) => {
-    (color.r - r).abs() + (color.g - g).abs() + (color.b - b).abs()
-  })
-
-  (nearest else panic("there are inks")).0
+pub fn difference(a: TestColor, b: TestColor) -> Int {
+  (a.r - b.r).abs() + (a.g - b.g).abs() + (a.b - b.b).abs()
 }
 
-// The leaves that are painted on the canvas, in the letters of a level's drawing. A vein or a mark
-// may cross any one pixel, so several in each cell get a vote.
+// The leaves that are painted on the canvas, in the letters of a level's drawing.
 pub fn painted_leaves(tab: BrowserTab, side: Int) -> Text {
   width = tab.bounding_box(css("#pond")).width
   rows = List.filled_by(side, row => {
-    List
-      .filled_by(side, column => {
-        votes = [(0.36, 0.42), (0.64, 0.42), (0.5, 0.66)].map(((x, y)) => {
-          across = pixels(width, side, F64(column) + x)
-          nearest_letter(tab.color_at(css("#pond"), across, pixels(width, side, F64(row) + y)))
-        })
-
-        if votes[1] == votes[2] { votes[1] } else { votes[0] }
-      })
-      .join("")
+    List.filled_by(side, column => painted_leaf(tab, width, side, column, row)).join("")
   })
 
   rows.join(" ")
+}
+
+// A vein or a mark may cross any one pixel, so this looks on until one is plainly a leaf's color.
+fn painted_leaf(tab: BrowserTab, width: F64, side: Int, column: Int, row: Int) -> Text {
+  for step in 0..20 {
+    (angle, reach) = (F64(step) * 2.4, 0.08 + F64(step) * 0.01)
+    x = pixels(width, side, F64(column) + 0.5 + reach * angle.cos())
+    y = pixels(width, side, F64(row) + 0.5 + reach * angle.sin())
+    seen = tab.color_at(css("#pond"), x, y)
+    if inks.first_where(ink => difference(ink.color, seen) < 25) is some(ink) { return ink.letter }
+  }
+
+  "?"
 }
 
 // The tiles of the small picture inside `selector`, in the same letters.
@@ -80,7 +81,7 @@ pub fn tiles(tab: BrowserTab, selector: Str, side: Int) -> Text {
       .filled_by(side, column => {
         tile = css("{selector} g[transform^='translate({column}.5 {row}.5)']")
         name = tab.attribute(tile, "data-color") else ""
-        (inks.first_where(ink => ink.1 == name) else panic("no such color")).0
+        (inks.first_where(ink => ink.name == name) else panic("no such color")).letter
       })
       .join("")
   })

@@ -5,3 +5,12 @@ import ./millrace
 import ./ripples
 
 pub const levels: List<Level> = ripples.levels + eddies.levels + millrace.levels
+
+// Ponds are numbered from 1.
+pub data Chapter { key title: Text, first: Int, last: Int }
+
+pub const chapters: List<Chapter> = [
+  Chapter { title: "Ripples", first: 1, last: 5 },
+  Chapter { title: "Eddies of eddies", first: 6, last: 10 },
+  Chapter { title: "The millrace", first: 11, last: 15 },
+]

@@ -1,17 +1,21 @@
 // The game that's being played, and all that the player can do to it.
-import ../levels/course
+import ../levels/place { Place }
 import ../rules/game { Game, Verdict }
 import ../rules/water { Move }
 import ../rules/whirlpool { Spin, Whirlpool }
 import ./layout { Point }
 import ./motion { Motion }
 import ./paddle { Grip, Paddle }
+import ./progress
 
-pub var level = course.levels[0]
-pub var game = Game(course.levels[0].puzzle())
+const first_place = Place.numbered(1)
+
+pub var place = first_place
+pub var game = Game(first_place.level().puzzle())
+pub var motion = Motion(first_place.level().puzzle().start)
 pub var paddle = Paddle { size: 3 }
-pub var motion = Motion(course.levels[0].puzzle().start)
 
+pub live level = @place.level()
 pub live water = @game.water()
 pub live is_at_rest = @motion.has_reached(@water.beats)
 
@@ -27,6 +31,15 @@ pub live aimed: Whirlpool? = if @paddle.grip == :lifted or @is_over {
   none
 } else {
   some(@paddle.stroke(@game.side()))
+}
+
+pub fn open(place: Place) {
+  @place = place
+  @game = Game(@level.puzzle())
+  @motion = Motion(@game.puzzle.start)
+
+  // The widest paddle is only a first guess, and needn't be the one to start with.
+  @paddle = Paddle { size: @sizes_left.last() else panic("every puzzle has a stroke") }
 }
 
 pub fn let_time_pass(seconds: F64) {
@@ -61,7 +74,9 @@ pub fn stroke() {
 pub fn drift() { play(:drift) }
 
 fn play(move: Move) {
-  if @game.play(move) { keep_usable_paddle() }
+  if not @game.play(move) { return }
+  if not @sizes_left.has(@paddle.size) { choose_next_size() }
+  if @game.verdict() == :solved { progress.record_solved(@level) }
 }
 
 // Hands back the paddle of the stroke that's undone, since that's the one to try again with.
@@ -71,7 +86,3 @@ pub fn undo() {
 }
 
 pub fn restart() { @game.restart() }
-
-fn keep_usable_paddle() {
-  if not @sizes_left.has(@paddle.size) { choose_next_size() }
-}

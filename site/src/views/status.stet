@@ -1,5 +1,6 @@
 // Says how the game stands, and offers the natural thing to do next.
 import ../play/session
+import ../play/travel
 
 live message: Text = match session.verdict {
   none => "The water is turning…"
@@ -16,7 +17,9 @@ fn misplaced_leaves() -> Text {
 pub view Status() {
   <div class="standing" class.solved={session.verdict == :solved}>
     <p role="status">{@message}</p>
-    if session.verdict == :missed {
+    if session.verdict == :solved {
+      <button class="primary" on.click={travel.go_to_next()}>"Next pond"</button>
+    } else if session.verdict == :missed {
       <button class="primary" on.click={session.restart()}>"Try again"</button>
     } else if session.aimed is not none and session.paddle.grip == :placed {
       <button class="primary" on.click={session.stroke()}>"Stroke"</button>

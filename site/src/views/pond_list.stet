@@ -1,0 +1,50 @@
+import icons { Icon }
+import widgets/dialog
+import ../levels/course
+import ../levels/place { Place }
+import ../play/progress
+import ../play/session
+import ../play/travel
+import ./dialog_header { DialogHeader }
+import ./mosaic { Mosaic }
+
+pub view PondList(on.close) {
+  <dialog.Dialog class="pond-list" aria-label="Ponds" on.close={on.close()}>
+    <DialogHeader title="Ponds" on.close={on.close()}/>
+    <p class="muted">
+      "{progress.solved_count} of {course.levels.size} solved. Play them in any order."
+    </p>
+    for chapter in course.chapters {
+      <h3>{chapter.title}</h3>
+      <div class="ponds">
+        for number in chapter.first..=chapter.last {
+          <PondLink number={number} on.choose={on.close()}/>
+        }
+      </div>
+    }
+  </dialog.Dialog>
+}
+
+// A pond's picture stays jumbled here until it has been solved.
+view PondLink(number: Int, on.choose) {
+  place = Place.numbered(number)
+  level = place.level()
+  is_solved = progress.is_solved(level)
+
+  <a
+    href={travel.link_to(place)}
+    aria-label="{number}. {level.name}{if is_solved { ", solved" } else { "" }}"
+    aria-current={if place == session.place { "page" }}
+    class.solved={is_solved}
+    on.click={on.choose()}
+  >
+    <Mosaic
+      picture={if is_solved { level.picture() } else { level.puzzle().start.picture() }}
+      label=""
+    />
+    <span>
+      if is_solved { <Icon name={icons.check}/> } else { <small>"{number}"</small> }
+      {level.name}
+    </span>
+  </a>
+}
