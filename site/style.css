@@ -5,9 +5,13 @@
 :root {
   --font-heading: "Iowan Old Style", "Palatino Linotype", Palatino, Georgia, serif;
   --radius: 10px;
+}
+
+/* It's always evening at the millpond, whatever the device prefers. */
+:root:has(.dark) {
   --background: #08181d;
   --foreground: #eaf3ee;
-  --card: #10272e;
+  --card: #153139;
   --popover: #10272e;
   --muted-foreground: #9db9ba;
   --foam: #b8f1f5;
@@ -138,7 +142,7 @@ main h2 {
 }
 
 .picker button[aria-pressed="true"] {
-  background: #23505a;
+  background: #2a5c68;
   color: var(--foreground);
 }
 

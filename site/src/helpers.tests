@@ -36,6 +36,15 @@ pub fn let_water_rest(tab: BrowserTab) {
 
 pub fn status(tab: BrowserTab) -> Text { tab.texts(css(".standing p")).join("") }
 
+// Whether the canvas has a line of this color at a point, which is given in cells.
+pub fn has_line_at(tab: BrowserTab, x: F64, y: F64, color: TestColor, side: Int = 7) -> Bool {
+  width = tab.bounding_box(css("#pond")).width
+  [-1.0, 0.0, 1.0].any(off => {
+    seen = tab.color_at(css("#pond"), pixels(width, side, x) + off, pixels(width, side, y) + off)
+    difference(seen, color) < 40
+  })
+}
+
 data Ink { letter: Text, name: Text, color: TestColor }
 
 const inks = [

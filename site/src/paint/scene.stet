@@ -1,14 +1,57 @@
 // Paints one frame of the pond, from the water up.
 import browser
 import ../play/motion { Motion }
+import ../rules/picture { Picture }
+import ../rules/water { Beat }
+import ../rules/whirlpool { Whirlpool }
 import ./leaves { paint_leaf }
 import ./millpond
+import ./species { species_of }
 import ./sprites { leaf_sprites }
+import ./swirls
 
-pub fn paint_scene(pen: CanvasRenderingContext2D, motion: Motion, time: F64) {
-  side = motion.pond.side
+// `time` is in seconds, and only moves what's there for show.
+pub data Scene { motion: Motion, target: Picture, is_at_rest: Bool, aimed: Whirlpool?, time: F64 }
+
+pub fn Scene.paint(self, pen: CanvasRenderingContext2D) {
+  side = @motion.pond.side
+  turning = @motion.turns.filter(turn => turn.is_under_way())
+  waiting = @motion.waiting()
   millpond.begin_frame(pen, side)
-  millpond.paint_water(pen, side, time)
+  millpond.paint_water(pen, side, @time)
+  if @is_at_rest and waiting.is_empty() { @paint_wanted_colors(pen) }
+  for eddy in waiting { swirls.paint_patch(pen, eddy) }
+  for turn in turning { swirls.paint_vortex(pen, turn) }
   millpond.paint_bank(pen, side)
-  for sprite in leaf_sprites(motion, time) { paint_leaf(pen, sprite) }
+  for sprite in leaf_sprites(@motion, @time) { paint_leaf(pen, sprite) }
+  for turn in turning { swirls.paint_foam(pen, turn) }
+  for eddy in waiting { swirls.paint_waiting_eddy(pen, eddy, @time) }
+  if @is_at_rest { @paint_next_move(pen) }
+}
+
+// In calm water, each leaf that's out of place is framed in the color that belongs there.
+fn Scene.paint_wanted_colors(self, pen: CanvasRenderingContext2D) {
+  pen.line_width = 0.035
+  for leaf in @motion.pond.leaves {
+    if leaf.is_placed_in(@target) { continue }
+    wanted = species_of(@target.color_at(leaf.cell))
+    pen.fill_style = wanted.tint
+    pen.stroke_style = wanted.rim
+    pen.begin_path()
+    pen.round_rect(F64(leaf.cell.column) + 0.05, F64(leaf.cell.row) + 0.05, 0.9, 0.9, 0.16)
+    pen.global_alpha = 0.3
+    pen.fill()
+    pen.global_alpha = 1.0
+    pen.stroke()
+  }
+}
+
+fn Scene.paint_next_move(self, pen: CanvasRenderingContext2D) {
+  if @aimed is some(stroke) {
+    for eddy in stroke.shed() { swirls.paint_future_eddy(pen, eddy) }
+    swirls.paint_stroke(pen, stroke, @time)
+  }
+
+  beat = Beat(@motion.waiting(), if @aimed is some(stroke) { :stroke(stroke) } else { :drift })
+  if beat.turns.size > 1 { swirls.paint_order(pen, beat.turns) }
 }

@@ -1,10 +1,20 @@
 import browser
-import ../paint/scene { paint_scene }
+import ../paint/scene { Scene }
 import ../play/layout { point_at }
 import ../play/session
 
 // A hidden tab gets no frames, and shouldn't skip ahead when it's shown again.
 const longest_frame_ms = 250.0
+
+fn scene_at(time: F64) -> Scene {
+  Scene {
+    motion: session.motion,
+    target: session.game.puzzle.target,
+    is_at_rest: session.is_at_rest,
+    aimed: session.aimed,
+    time,
+  }
+}
 
 fn animate(canvas: HTMLCanvasElement) {
   pen = canvas.get_context("2d") else return
@@ -17,7 +27,7 @@ fn animate(canvas: HTMLCanvasElement) {
     // For someone who has asked for less motion, the leaves lie still and each turn is a jump.
     is_still = Window.matches_media("(prefers-reduced-motion: reduce)")
     session.let_time_pass(if is_still { 1.0 } else { seconds })
-    paint_scene(pen, session.motion, if is_still { 0.0 } else { now / 1000.0 })
+    scene_at(if is_still { 0.0 } else { now / 1000.0 }).paint(pen)
   }
 }
 

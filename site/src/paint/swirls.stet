@@ -1,0 +1,150 @@
+// The marks for whirlpools: the square that each one turns, and arrows for its spin.
+import browser
+import math { tau }
+import ../play/layout { Point, middle_of }
+import ../play/motion { Turn }
+import ../rules/whirlpool { Whirlpool }
+import ./sprites { angle_of }
+
+const foam = "#b8f1f5"
+const deep_water = "rgb(4 24 32 / 0.8)"
+
+// The water is brighter where an eddy waits. This goes under the leaves, so as not to dull them.
+pub fn paint_patch(pen: CanvasRenderingContext2D, eddy: Whirlpool) {
+  trace_square(pen, eddy)
+  pen.fill_style = "rgb(70 190 220 / 0.3)"
+  pen.fill()
+}
+
+pub fn paint_waiting_eddy(pen: CanvasRenderingContext2D, eddy: Whirlpool, time: F64) {
+  trace_square(pen, eddy)
+  stroke_with_edge(pen, foam, 0.022)
+  paint_arrows(pen, eddy, F64(eddy.spin.sign()) * time * 0.9, foam, 0.045)
+}
+
+pub fn paint_stroke(pen: CanvasRenderingContext2D, stroke: Whirlpool, time: F64) {
+  trace_square(pen, stroke)
+  stroke_with_edge(pen, "white", 0.05)
+  paint_arrows(pen, stroke, F64(stroke.spin.sign()) * time * 0.6, "white", 0.065)
+}
+
+// Where a stroke that hasn't been made yet would leave an eddy.
+pub fn paint_future_eddy(pen: CanvasRenderingContext2D, eddy: Whirlpool) {
+  trace_square(pen, eddy)
+  pen.set_line_dash([0.1, 0.13])
+  stroke_with_edge(pen, foam, 0.025)
+  pen.set_line_dash(List<F64>())
+}
+
+// The hollow in the water under a whirlpool that's turning, and the ring that spreads from it.
+pub fn paint_vortex(pen: CanvasRenderingContext2D, turn: Turn) {
+  (middle, radius) = (middle_of(turn.whirlpool), F64(turn.whirlpool.size) * 0.62)
+  pen.save()
+  pen.translate(middle.x, middle.y)
+  pen.global_alpha = (turn.progress * tau / 2.0).sin()
+  hollow = pen.create_radial_gradient(0, 0, 0, 0, 0, radius)
+  hollow.add_color_stop(0.0, "rgb(0 10 18 / 0.9)")
+  hollow.add_color_stop(0.75, "rgb(60 170 190 / 0.55)")
+  hollow.add_color_stop(1.0, "rgb(60 170 190 / 0)")
+  pen.fill_style = hollow
+  pen.fill_rect(-radius, -radius, 2.0 * radius, 2.0 * radius)
+  pen.restore()
+}
+
+// Streaks of foam that spiral in over the leaves of a whirlpool that's turning.
+pub fn paint_foam(pen: CanvasRenderingContext2D, turn: Turn) {
+  (middle, radius) = (middle_of(turn.whirlpool), F64(turn.whirlpool.size) * 0.52)
+  pen.save()
+  pen.translate(middle.x, middle.y)
+  pen.rotate(angle_of(turn) * 2.0)
+  pen.scale(1, turn.whirlpool.spin.sign())
+  pen.global_alpha = 0.55 * (turn.progress * tau / 2.0).sin()
+  pen.fill_style = foam
+  for _ in 0..5 {
+    pen.rotate(tau / 5.0)
+    pen.begin_path()
+    pen.move_to(radius, 0)
+    pen.quadratic_curve_to(radius * 0.75, radius * 0.75, 0, radius * 0.45)
+    pen.quadratic_curve_to(radius * 0.7, radius * 0.66, radius, 0)
+    pen.fill()
+  }
+
+  pen.restore()
+}
+
+// Numbers the whirlpools in the order that they'll act. Those with the same middle share a label.
+pub fn paint_order(pen: CanvasRenderingContext2D, turns: [Whirlpool]) {
+  for first, whirlpool in turns {
+    middle = middle_of(whirlpool)
+    if turns[..first].any(earlier => middle_of(earlier) == middle) { continue }
+    var numbers = List<Text>()
+    for at, other in turns {
+      if middle_of(other) == middle { numbers.push("{at + 1}") }
+    }
+
+    paint_label(pen, numbers.join(","), middle)
+  }
+}
+
+fn paint_label(pen: CanvasRenderingContext2D, text: Str, middle: Point) {
+  // Browsers won't draw a font that's a fraction of a unit high, so this is drawn large and shrunk.
+  pen.save()
+  pen.translate(middle.x, middle.y)
+  pen.scale(0.01, 0.01)
+  pen.font = "600 27px system-ui, sans-serif"
+  width = max(40.0, pen.measure_text(text).width + 18.0)
+  pen.begin_path()
+  pen.round_rect(-width / 2.0, -20, width, 40, 20)
+  pen.fill_style = foam
+  pen.fill()
+  pen.fill_style = "#06222b"
+  pen.text_align = :center
+  pen.fill_text(text, 0, 9.5)
+  pen.restore()
+}
+
+// A smaller square is drawn further in, so that it stays clear of the edges of a larger one.
+fn trace_square(pen: CanvasRenderingContext2D, whirlpool: Whirlpool) {
+  inset = 0.13 - 0.04 * F64(whirlpool.size - 2)
+  width = F64(whirlpool.size) - 2.0 * inset
+  pen.begin_path()
+  pen.round_rect(F64(whirlpool.left) + inset, F64(whirlpool.top) + inset, width, width, 0.3)
+}
+
+fn paint_arrows(
+  pen: CanvasRenderingContext2D,
+  whirlpool: Whirlpool,
+  angle: F64,
+  color: Str,
+  thickness: F64,
+) {
+  (middle, radius) = (middle_of(whirlpool), F64(whirlpool.size) * 0.27 - 0.1)
+  pen.save()
+  pen.translate(middle.x, middle.y)
+  pen.rotate(angle)
+
+  // A counterclockwise arrow is a clockwise one in a mirror.
+  pen.scale(1, whirlpool.spin.sign())
+  pen.begin_path()
+  for _ in 0..2 {
+    pen.rotate(tau / 2.0)
+    pen.move_to(0, -radius)
+    pen.arc(0, 0, radius, -tau / 4.0, 0)
+    pen.move_to(radius - 0.13, -0.11)
+    pen.line_to(radius, 0.02)
+    pen.line_to(radius + 0.11, -0.13)
+  }
+
+  stroke_with_edge(pen, color, thickness)
+  pen.restore()
+}
+
+// The dark edge keeps a pale line clear over a pale leaf.
+fn stroke_with_edge(pen: CanvasRenderingContext2D, color: Str, thickness: F64) {
+  pen.stroke_style = deep_water
+  pen.line_width = thickness + 0.04
+  pen.stroke()
+  pen.stroke_style = color
+  pen.line_width = thickness
+  pen.stroke()
+}
