@@ -98,7 +98,40 @@ main h2 {
   gap: 1rem;
 }
 
-.pictures figure { margin: 0 }
+.pictures figure {
+  display: grid;
+  grid-template-columns: 1fr auto;
+  align-items: center;
+  align-content: start;
+  margin: 0;
+}
+
+.pictures :is(.mosaic, .veil) { grid-column: span 2 }
+
+.pictures small {
+  display: block;
+  color: var(--muted-foreground);
+}
+
+.pictures small.whole { color: var(--sunlight) }
+
+.veil {
+  display: grid;
+  place-items: center;
+  aspect-ratio: 1;
+  border: 1px dashed #2a5c68;
+  border-radius: var(--radius);
+  font-size: 1.75rem;
+  color: var(--muted-foreground);
+}
+
+.cross {
+  stroke: #04161c;
+  stroke-width: 13;
+  stroke-linecap: round;
+}
+
+[data-color="green"] .cross { stroke: var(--foreground) }
 
 .pictures figcaption {
   margin-top: 0.4rem;

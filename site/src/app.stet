@@ -2,7 +2,7 @@ import icons { Icon }
 import ./play/session
 import ./views/controls { PaddlePicker, SpinPicker, Tools }
 import ./views/status { Status }
-import ./views/mosaic { Mosaic }
+import ./views/pictures { Pictures }
 import ./views/pond_canvas { PondCanvas }
 import ./views/pond_list { PondList }
 
@@ -25,12 +25,7 @@ view Page() {
         <h2>{session.level.name}</h2>
         <p class="advice">{session.level.advice}</p>
       </hgroup>
-      <div class="pictures">
-        <figure id="target">
-          <Mosaic picture={session.game.puzzle.target} label="The picture to make"/>
-          <figcaption>"The picture"</figcaption>
-        </figure>
-      </div>
+      <Pictures/>
       <div class="controls">
         <PaddlePicker/>
         <SpinPicker/>

@@ -1,0 +1,14 @@
+// The player's choices, which the browser remembers.
+import json { Json }
+import storage
+
+data Preferences { shows_forecast: Bool = true }
+Preferences is Json
+
+live saved = storage.slot("eddies-preferences", Preferences {})
+
+pub live shows_forecast = @saved.value.shows_forecast
+
+pub fn toggle_forecast() {
+  @saved.change(it => it.shows_forecast = not it.shows_forecast)
+}
