@@ -1,6 +1,7 @@
 // Paints one frame of the pond, from the water up.
 import browser
 import ../play/motion { Motion }
+import ../rules/hint { Hint }
 import ../rules/picture { Picture }
 import ../rules/water { Beat }
 import ../rules/whirlpool { Whirlpool }
@@ -11,7 +12,14 @@ import ./sprites { leaf_sprites }
 import ./swirls
 
 // `time` is in seconds, and only moves what's there for show.
-pub data Scene { motion: Motion, target: Picture, is_at_rest: Bool, aimed: Whirlpool?, time: F64 }
+pub data Scene {
+  motion: Motion,
+  target: Picture,
+  is_at_rest: Bool,
+  aimed: Whirlpool?,
+  hint: Hint?,
+  time: F64,
+}
 
 pub fn Scene.paint(self, pen: CanvasRenderingContext2D) {
   side = @motion.pond.side
@@ -47,6 +55,7 @@ fn Scene.paint_wanted_colors(self, pen: CanvasRenderingContext2D) {
 }
 
 fn Scene.paint_next_move(self, pen: CanvasRenderingContext2D) {
+  if @hint is some(:play(:stroke(hinted))) { swirls.paint_hint(pen, hinted, @time) }
   if @aimed is some(stroke) {
     for eddy in stroke.shed() { swirls.paint_future_eddy(pen, eddy) }
     swirls.paint_stroke(pen, stroke, @time)

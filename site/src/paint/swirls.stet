@@ -7,6 +7,7 @@ import ../rules/whirlpool { Whirlpool }
 import ./sprites { angle_of }
 
 const foam = "#b8f1f5"
+const sunlight = "#ffc53d"
 const deep_water = "rgb(4 24 32 / 0.8)"
 
 // The water is brighter where an eddy waits. This goes under the leaves, so as not to dull them.
@@ -26,6 +27,12 @@ pub fn paint_stroke(pen: CanvasRenderingContext2D, stroke: Whirlpool, time: F64)
   trace_square(pen, stroke)
   stroke_with_edge(pen, "white", 0.05)
   paint_arrows(pen, stroke, F64(stroke.spin.sign()) * time * 0.6, "white", 0.065)
+}
+
+pub fn paint_hint(pen: CanvasRenderingContext2D, stroke: Whirlpool, time: F64) {
+  pen.begin_path()
+  pen.round_rect(stroke.left, stroke.top, stroke.size, stroke.size, 0.34)
+  stroke_with_edge(pen, sunlight, 0.13 + 0.025 * (time * 3.0).sin())
 }
 
 // Where a stroke that hasn't been made yet would leave an eddy.

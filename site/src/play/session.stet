@@ -1,9 +1,10 @@
 // The game that's being played, and all that the player can do to it.
 import ../levels/place { Place }
 import ../rules/game { Game, Verdict }
+import ../rules/hint { Hint, hint_for }
 import ../rules/water { Move }
 import ../rules/whirlpool { Spin, Whirlpool }
-import ./layout { Point }
+import ./layout { Point, middle_of }
 import ./motion { Motion }
 import ./paddle { Grip, Paddle }
 import ./progress
@@ -14,6 +15,9 @@ pub var place = first_place
 pub var game = Game(first_place.level().puzzle())
 pub var motion = Motion(first_place.level().puzzle().start)
 pub var paddle = Paddle { size: 3 }
+
+// The hint that was asked for, until the game next changes.
+pub var hint: Hint? = none
 
 pub live level = @place.level()
 pub live water = @game.water()
@@ -37,6 +41,7 @@ pub fn open(place: Place) {
   @place = place
   @game = Game(@level.puzzle())
   @motion = Motion(@game.puzzle.start)
+  @hint = none
 
   // The widest paddle is only a first guess, and needn't be the one to start with.
   @paddle = Paddle { size: @sizes_left.last() else panic("every puzzle has a stroke") }
@@ -75,6 +80,7 @@ pub fn drift() { play(:drift) }
 
 fn play(move: Move) {
   if not @game.play(move) { return }
+  @hint = none
   if not @sizes_left.has(@paddle.size) { choose_next_size() }
   if @game.verdict() == :solved { progress.record_solved(@level) }
 }
@@ -83,6 +89,26 @@ fn play(move: Move) {
 pub fn undo() {
   if @game.moves.last() is some(:stroke(undone)) { choose_size(undone.size) }
   @game.undo()
+  @hint = none
 }
 
-pub fn restart() { @game.restart() }
+pub fn restart() {
+  @game.restart()
+  @hint = none
+}
+
+// A stroke that's hinted at is also lined up, so that it only has to be confirmed.
+pub fn ask_for_hint() {
+  if @is_over { return }
+  @hint = hint_for(@game)
+  if @hint is some(:play(:stroke(hinted))) {
+    @paddle = Paddle {
+      size: hinted.size,
+      spin: hinted.spin,
+      point: middle_of(hinted),
+      grip: :placed,
+    }
+  } else {
+    lift_paddle()
+  }
+}

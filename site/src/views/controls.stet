@@ -64,5 +64,9 @@ pub view Tools() {
       <Icon name={icons.rewind}/>
       "Restart"
     </button>
+    <button disabled={session.is_over} on.click={session.ask_for_hint()}>
+      <Icon name={icons.lightbulb}/>
+      "Hint"
+    </button>
   </div>
 }

@@ -12,6 +12,7 @@ fn scene_at(time: F64) -> Scene {
     target: session.game.puzzle.target,
     is_at_rest: session.is_at_rest,
     aimed: session.aimed,
+    hint: session.hint,
     time,
   }
 }

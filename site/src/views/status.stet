@@ -1,13 +1,27 @@
 // Says how the game stands, and offers the natural thing to do next.
 import ../play/session
 import ../play/travel
+import ../rules/hint { Hint }
 
-live message: Text = match session.verdict {
-  none => "The water is turning…"
-  some(:solved) => "The water is still, and the picture is whole."
-  some(:missed) => "The water is still, with {misplaced_leaves()} out of place."
-  some(:stirring) => "{session.water.eddies.size} eddies will turn on your next move."
-  some(:unfinished) => "Calm water, with {misplaced_leaves()} out of place."
+live message = if session.hint is some(hint) { advice(hint) } else { standing() }
+
+fn advice(hint: Hint) -> Text {
+  match hint {
+    :play(:stroke(stroke)) =>
+      "Hint: turn the gold {stroke.size}×{stroke.size} square {stroke.spin.name}."
+    :play(:drift) => "Hint: drift, and let these eddies turn first."
+    :turn_back => "Hint: undo your last move. No way to win from here was found."
+  }
+}
+
+fn standing() -> Text {
+  match session.verdict {
+    none => "The water is turning…"
+    some(:solved) => "The water is still, and the picture is whole."
+    some(:missed) => "The water is still, with {misplaced_leaves()} out of place."
+    some(:stirring) => "{session.water.eddies.size} eddies will turn on your next move."
+    some(:unfinished) => "Calm water, with {misplaced_leaves()} out of place."
+  }
 }
 
 fn misplaced_leaves() -> Text {

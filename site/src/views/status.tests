@@ -1,0 +1,41 @@
+import test_tabs { TestColor, wait }
+import ../helpers { aim_at, has_line_at, let_water_rest, open_pond, status, stroke_at }
+
+with test_tabs
+
+test "the hints lead through the tulip, with its drift" {
+  tab = open_pond("/?pond=5")
+  tab.click("Hint")
+  expect status(tab) == "Hint: turn the gold 3×3 square clockwise."
+  tab.click("Stroke")
+  let_water_rest(tab)
+  expect status(tab) == "2 eddies will turn on your next move."
+  tab.click("Hint")
+  expect status(tab) == "Hint: drift, and let these eddies turn first."
+  tab.click("Drift")
+  tab.click("Hint")
+  tab.click("Stroke")
+  let_water_rest(tab)
+  expect status(tab) == "The water is still, and the picture is whole." and tab.is_disabled("Hint")
+}
+
+test "a hint picks the paddle and the spin, and its square stays gold as the mouse moves" {
+  tab = open_pond("/?pond=10")
+  tab.click("Counterclockwise")
+  tab.click("Hint")
+  expect tab.attribute("3 by 3 paddle, 2 left", "aria-pressed") == "true"
+  expect tab.attribute("Clockwise", "aria-pressed") == "true"
+  aim_at(tab, 3, 4, 4)
+  wait(400ms)
+  expect has_line_at(tab, 1.5, 2.0, TestColor { r: 255, g: 197, b: 61 })
+}
+
+test "after a bad stroke the hint says to undo, and goes once that's done" {
+  tab = open_pond("/?pond=4")
+  stroke_at(tab, 3, 4, 4)
+  tab.click("Hint")
+  expect status(tab) == "Hint: undo your last move. No way to win from here was found."
+  tab.click("Undo")
+  let_water_rest(tab)
+  expect status(tab) == "Calm water, with 12 leaves out of place."
+}
