@@ -65,6 +65,11 @@ main {
   -webkit-tap-highlight-color: transparent;
 }
 
+#pond:focus-visible {
+  outline: 2px solid #4a8794;
+  outline-offset: 0;
+}
+
 #pond.playable { cursor: pointer }
 
 main > hgroup { grid-area: title }
@@ -179,7 +184,12 @@ main h2 {
   color: var(--foreground);
 }
 
-.picker small { color: var(--muted-foreground) }
+.picker small {
+  margin: 0;
+  font-size: inherit;
+  line-height: inherit;
+  opacity: 0.75;
+}
 
 .tools {
   display: grid;
@@ -235,4 +245,14 @@ dialog {
   font-family: var(--font-heading);
   font-size: 1.7rem;
   font-weight: 500;
+}
+
+.tip {
+  margin: 0;
+  font-size: 0.8rem;
+  color: var(--muted-foreground);
+}
+
+@media (hover: none) {
+  .tip { display: none }
 }

@@ -1,23 +1,21 @@
 import icons { Icon }
+import ./play/keys
 import ./play/session
 import ./views/controls { PaddlePicker, SpinPicker, Tools }
-import ./views/status { Status }
+import ./views/help { Help }
 import ./views/pictures { Pictures }
 import ./views/pond_canvas { PondCanvas }
 import ./views/pond_list { PondList }
+import ./views/status { Status }
+
+type Overlay = ponds | help
+
+var overlay: Overlay? = none
 
 view Page() {
-  var is_choosing = false
-
   <title>"{session.level.name} · Eddies of Eddies"</title>
-  <div class="millpond dark">
-    <header>
-      <h1>"Eddies " <i>"of"</i> " Eddies"</h1>
-      <button class="ghost" aria-label="Ponds" on.click={@is_choosing = true}>
-        <Icon name={icons.layout_grid}/>
-        <span class="wide-only">"Ponds"</span>
-      </button>
-    </header>
+  <div class="millpond dark" on.keydown={keys.press(event)}>
+    <Masthead/>
     <main>
       <PondCanvas/>
       <hgroup>
@@ -31,8 +29,26 @@ view Page() {
         <SpinPicker/>
         <Tools/>
         <Status/>
+        <p class="tip">
+          "Click to stroke. Right-click or " <kbd>"S"</kbd> " switches the spin."
+        </p>
       </div>
     </main>
-    if @is_choosing { <PondList on.close={@is_choosing = false}/> }
+    if @overlay == :ponds { <PondList on.close={@overlay = none}/> }
+    if @overlay == :help { <Help on.close={@overlay = none}/> }
   </div>
+}
+
+view Masthead() {
+  <header>
+    <h1>"Eddies " <i>"of"</i> " Eddies"</h1>
+    <button class="ghost" aria-label="Ponds" on.click={@overlay = :ponds}>
+      <Icon name={icons.layout_grid}/>
+      <span class="wide-only">"Ponds"</span>
+    </button>
+    <button class="ghost" aria-label="How to play" on.click={@overlay = :help}>
+      <Icon name={icons.circle_help}/>
+      <span class="wide-only">"How to play"</span>
+    </button>
+  </header>
 }

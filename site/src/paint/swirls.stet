@@ -30,9 +30,11 @@ pub fn paint_stroke(pen: CanvasRenderingContext2D, stroke: Whirlpool, time: F64)
 }
 
 pub fn paint_hint(pen: CanvasRenderingContext2D, stroke: Whirlpool, time: F64) {
+  // It lies just outside the square, so that it still shows when the paddle is lined up with it.
+  width = F64(stroke.size) + 0.14
   pen.begin_path()
-  pen.round_rect(stroke.left, stroke.top, stroke.size, stroke.size, 0.34)
-  stroke_with_edge(pen, sunlight, 0.13 + 0.025 * (time * 3.0).sin())
+  pen.round_rect(F64(stroke.left) - 0.07, F64(stroke.top) - 0.07, width, width, 0.4)
+  stroke_with_edge(pen, sunlight, 0.1 + 0.02 * (time * 3.0).sin())
 }
 
 // Where a stroke that hasn't been made yet would leave an eddy.

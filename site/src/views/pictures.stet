@@ -20,7 +20,7 @@ pub view Pictures() {
       <input
         type="checkbox"
         role="switch"
-        aria-label="Forecast"
+        aria-label="Show the forecast"
         checked={preferences.shows_forecast}
         on.change={preferences.toggle_forecast()}
       />
@@ -39,7 +39,7 @@ view Forecast() {
     label="Where the leaves would settle"
   />
   <figcaption>
-    if session.aimed is none { "Left to settle" } else { "With this stroke" }
+    if session.aimed is none { "Forecast" } else { "With this stroke" }
     <small class.whole={@misplaced == 0}>
       if @misplaced == 0 { "all in place" } else { "{@misplaced} out of place" }
     </small>

@@ -5,7 +5,7 @@ with test_tabs
 
 test "the forecast shows where a stroke and all of its eddies would leave the leaves" {
   tab = open_pond("/?pond=6")
-  expect tab.texts(css("#forecast figcaption")) == ["Left to settle 12 out of place"]
+  expect tab.texts(css("#forecast figcaption")) == ["Forecast 12 out of place"]
   aim_at(tab, 4, 2, 1)
   expect tiles(tab, "#forecast", 7) == "...RR.. R.OOO.. RRW.WOO OROWOOO .OW.VOO R.RRWW. R.O...."
   expect tab.texts(css("#forecast figcaption")) == ["With this stroke 19 out of place"]
@@ -25,9 +25,9 @@ test "with no stroke aimed, the forecast lets the waiting eddies die out" {
 
 test "the forecast can be turned off, and stays off" {
   tab = open_pond()
-  tab.click("Forecast")
+  tab.click("Show the forecast")
   tab.reload()
   expect tab.is_visible("Read the water yourself") and tab.count(css("#forecast .mosaic")) == 0
-  tab.click("Forecast")
+  tab.click("Show the forecast")
   expect tab.count(css("#forecast .mosaic")) == 1
 }

@@ -2,6 +2,7 @@ import browser
 import ../paint/scene { Scene }
 import ../play/layout { point_at }
 import ../play/session
+import ../play/travel
 
 // A hidden tab gets no frames, and shouldn't skip ahead when it's shown again.
 const longest_frame_ms = 250.0
@@ -48,10 +49,16 @@ pub view PondCanvas() {
     if is_on_pond and not @is_by_touch and event.click_count <= 1 { session.stroke() }
   }
 
+  fn confirm(event: KeyEvent) {
+    event.prevent_default()
+    if event.repeat { return }
+    if session.verdict == :solved { travel.go_to_next() } else { session.stroke() }
+  }
+
   <canvas
     id="pond"
-    role="application"
-    aria-label="The millpond"
+    role="button"
+    aria-label="The millpond. The arrow keys aim, and Enter makes a stroke."
     aria-busy={not session.is_at_rest}
     tabindex="0"
     class.playable={not session.is_over}
@@ -61,5 +68,12 @@ pub view PondCanvas() {
     on.pointerleave={if session.paddle.grip == :hovering { session.lift_paddle() }}
     on.click={click(event)}
     on.contextmenu.prevent={if not @is_by_touch { session.flip_spin() }}
+    on.keydown={if event.key is "Enter" | " " { confirm(event) }}
   ></canvas>
+  <p id="aim" class="sr-only" aria-live="polite">
+    if session.aimed is some(stroke) and session.paddle.grip == :placed {
+      "{stroke.size} by {stroke.size}, {stroke.spin.name}, "
+      "from column {stroke.left + 1} and row {stroke.top + 1}"
+    }
+  </p>
 }

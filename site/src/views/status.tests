@@ -27,7 +27,7 @@ test "a hint picks the paddle and the spin, and its square stays gold as the mou
   expect tab.attribute("Clockwise", "aria-pressed") == "true"
   aim_at(tab, 3, 4, 4)
   wait(400ms)
-  expect has_line_at(tab, 1.5, 2.0, TestColor { r: 255, g: 197, b: 61 })
+  expect has_line_at(tab, 1.5, 1.93, TestColor { r: 255, g: 197, b: 61 })
 }
 
 test "after a bad stroke the hint says to undo, and goes once that's done" {

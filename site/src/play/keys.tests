@@ -1,0 +1,56 @@
+import test_tabs { css }
+import ../helpers { let_water_rest, open_pond, status }
+
+with test_tabs
+
+test "the duckling can be solved, and left, by the keys alone" {
+  tab = open_pond("/?pond=7")
+  for key in ["s", "right", "right", "right", "up"] { tab.press(key) }
+  expect tab.texts(css("#aim")) == ["4 by 4, counterclockwise, from column 4 and row 2"]
+  tab.press("enter")
+  for key in ["s", "up", "up", "left", "left"] { tab.press(key) }
+  expect tab.texts(css("#aim")) == ["3 by 3, clockwise, from column 3 and row 1"]
+  tab.press("space")
+  let_water_rest(tab)
+  expect status(tab) == "The water is still, and the picture is whole."
+  tab.press("enter")
+  expect tab.texts(css("main h2")) == ["Butterfly"]
+}
+
+test "Enter makes one stroke, though it's pressed twice after aiming or held under the mouse" {
+  tab = open_pond("/?pond=3")
+  tab.press("left")
+  tab.press("enter")
+  tab.press("enter")
+  expect tab.is_visible("3 by 3 paddle, 1 left")
+  tab.press("z")
+  tab.hover(css("#pond"))
+  tab.key_down("enter")
+  tab.key_repeat("enter")
+  tab.key_up("enter")
+  expect tab.is_visible("3 by 3 paddle, 1 left")
+}
+
+test "the letters change paddle, hint, drift, undo and restart" {
+  tab = open_pond("/?pond=7")
+  tab.press("p")
+  expect tab.attribute("3 by 3 paddle, 1 left", "aria-pressed") == "true"
+  for key in ["h", "enter", "d"] { tab.press(key) }
+  let_water_rest(tab)
+  expect status(tab) == "4 eddies will turn on your next move."
+  tab.press("z")
+  let_water_rest(tab)
+  expect status(tab) == "2 eddies will turn on your next move."
+  tab.press("r")
+  let_water_rest(tab)
+  expect status(tab) == "Calm water, with 15 leaves out of place."
+}
+
+test "the help shows the rules, and keys that are pressed in it don't reach the game" {
+  tab = open_pond()
+  tab.click("How to play")
+  expect tab.count(css(".generation")) == 3 and tab.count(css(".generation .whirlpool")) == 7
+  tab.press("s")
+  tab.press("escape")
+  expect tab.count(css("dialog")) == 0 and tab.attribute("Clockwise", "aria-pressed") == "true"
+}
