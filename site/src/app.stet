@@ -1,6 +1,8 @@
 import icons { Icon }
+import widgets/toasts
 import ./play/keys
 import ./play/session
+import ./play/travel
 import ./views/controls { PaddlePicker, SpinPicker, Tools }
 import ./views/help { Help }
 import ./views/pictures { Pictures }
@@ -36,6 +38,7 @@ view Page() {
     </main>
     if @overlay == :ponds { <PondList on.close={@overlay = none}/> }
     if @overlay == :help { <Help on.close={@overlay = none}/> }
+    <toasts.ToastList/>
   </div>
 }
 
@@ -49,6 +52,10 @@ view Masthead() {
     <button class="ghost" aria-label="How to play" on.click={@overlay = :help}>
       <Icon name={icons.circle_help}/>
       <span class="wide-only">"How to play"</span>
+    </button>
+    <button class="ghost" aria-label="Copy link" on.click={travel.copy_link()}>
+      <Icon name={icons.link}/>
+      <span class="wide-only">"Copy link"</span>
     </button>
   </header>
 }

@@ -1,10 +1,16 @@
 // Which pond is being played, and how that's written in the page's address.
 import ./course
 import ./level { Level }
+import ./wild { Weather, wild_level }
 
-pub type Place = numbered(Int)
+pub type Place = numbered(Int) | wild(weather: Weather, seed: Int)
 
+// Reads "7" or "gust-1234".
 pub fn Place.parse(text: Str) -> Place? {
+  if text.cut('-') is (name, some(seed)) {
+    return :wild(try Weather.from_name(name), try seed.parse_digits(10))
+  }
+
   number = try text.parse_digits(10)
   if 1 <= number <= course.levels.size { :numbered(number) } else { none }
 }
@@ -13,17 +19,20 @@ pub fn Place.parse(text: Str) -> Place? {
 pub fn Place.code(self) -> Text {
   match self {
     :numbered(number) => "{number}"
+    :wild(weather, seed) => "{weather.name}-{seed}"
   }
 }
 
 pub fn Place.level(self) -> Level {
   match self {
     :numbered(number) => course.levels[number - 1]
+    :wild(weather, seed) => wild_level(weather, seed)
   }
 }
 
 pub fn Place.caption(self) -> Text {
   match self {
     :numbered(number) => "Pond {number} of {course.levels.size}"
+    :wild(_, seed) => "Wild water, no. {seed}"
   }
 }

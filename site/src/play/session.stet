@@ -82,7 +82,7 @@ fn play(move: Move) {
   if not @game.play(move) { return }
   @hint = none
   if not @sizes_left.has(@paddle.size) { choose_next_size() }
-  if @game.verdict() == :solved { progress.record_solved(@level) }
+  if @game.verdict() == :solved and @place is :numbered(_) { progress.record_solved(@level) }
 }
 
 // Hands back the paddle of the stroke that's undone, since that's the one to try again with.

@@ -1,6 +1,9 @@
 // Going from pond to pond. The address says which is open, so Back and bookmarks both work.
+import browser
 import router
+import widgets/toasts
 import ../levels/place { Place }
+import ../levels/wild { Weather }
 import ./progress
 import ./session
 
@@ -16,8 +19,26 @@ task follow_address {
 
 pub fn link_to(place: Place) -> Href { "?pond={place.code()}" }
 
+pub fn go_wild(weather: Weather) {
+  router.push(link_to(:wild(weather, Random.below(1_000_000))))
+}
+
+// Once all of the numbered ponds are solved, there's still wild water.
 pub fn go_to_next() {
   match session.place {
-    :numbered(number) => router.push(link_to(:numbered(progress.next_unsolved(number) else 1)))
+    :numbered(number) if progress.next_unsolved(number) is some(next) =>
+      router.push(link_to(:numbered(next)))
+    :numbered(_) => go_wild(:gust)
+    :wild(weather, _) => go_wild(weather)
+  }
+}
+
+pub action copy_link() {
+  skip if running
+
+  if await Clipboard.write(window.location.href) {
+    toasts.show("The link to this pond is copied.", kind: :success)
+  } else {
+    toasts.show("This browser wouldn't copy the link, but it's in the address bar.")
   }
 }

@@ -1,5 +1,5 @@
 h3 {
-  margin: 0.25rem 0 0;
+  margin: 0.5rem 0 0;
   font-family: var(--font-heading);
   font-size: 1.15rem;
   font-weight: 500;
@@ -8,7 +8,8 @@ h3 {
 .ponds {
   display: grid;
   grid-template-columns: repeat(auto-fill, minmax(5.6rem, 1fr));
-  gap: 0.5rem;
+  gap: 0 0.5rem;
+  margin-block: 0.2rem 0;
 }
 
 .ponds a {
@@ -38,3 +39,23 @@ h3 {
 .ponds small { color: var(--muted-foreground) }
 
 .solved > span { color: var(--sunlight) }
+
+h3 small {
+  margin-left: 0.5rem;
+  font: 0.8rem var(--font-sans);
+}
+
+.weathers {
+  display: grid;
+  grid-template-columns: repeat(3, 1fr);
+  gap: 0.5rem;
+  margin-top: 0.5rem;
+}
+
+.weathers button {
+  display: block;
+  padding-block: 0.4rem;
+  background: #1c414a;
+}
+
+.weathers small { display: block }

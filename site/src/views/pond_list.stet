@@ -2,6 +2,7 @@ import icons { Icon }
 import widgets/dialog
 import ../levels/course
 import ../levels/place { Place }
+import ../levels/wild { Weather }
 import ../play/progress
 import ../play/session
 import ../play/travel
@@ -22,6 +23,20 @@ pub view PondList(on.close) {
         }
       </div>
     }
+    <h3>"Wild water " <small class="muted">"A new pond every time"</small></h3>
+    <div class="weathers">
+      for weather in Weather.all {
+        <button
+          on.click={
+            travel.go_wild(weather)
+            on.close()
+          }
+        >
+          "{weather.title} "
+          <small>"{weather.paddles().size} strokes"</small>
+        </button>
+      }
+    </div>
   </dialog.Dialog>
 }
 

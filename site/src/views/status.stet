@@ -1,4 +1,5 @@
 // Says how the game stands, and offers the natural thing to do next.
+import ../play/progress
 import ../play/session
 import ../play/travel
 import ../rules/hint { Hint }
@@ -17,11 +18,17 @@ fn advice(hint: Hint) -> Text {
 fn standing() -> Text {
   match session.verdict {
     none => "The water is turning…"
+    some(:solved) if has_finished_course() =>
+      "The water is still, and every picture is whole. Wild water lies ahead."
     some(:solved) => "The water is still, and the picture is whole."
     some(:missed) => "The water is still, with {misplaced_leaves()} out of place."
     some(:stirring) => "{session.water.eddies.size} eddies will turn on your next move."
     some(:unfinished) => "Calm water, with {misplaced_leaves()} out of place."
   }
+}
+
+fn has_finished_course() -> Bool {
+  session.place is :numbered(_) and progress.next_unsolved(0) is none
 }
 
 fn misplaced_leaves() -> Text {
