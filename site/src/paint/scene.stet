@@ -5,6 +5,7 @@ import ../rules/hint { Hint }
 import ../rules/picture { Picture }
 import ../rules/water { Beat }
 import ../rules/whirlpool { Whirlpool }
+import ./celebration
 import ./leaves { paint_leaf }
 import ./millpond
 import ./species { species_of }
@@ -18,6 +19,7 @@ pub data Scene {
   is_at_rest: Bool,
   aimed: Whirlpool?,
   hint: Hint?,
+  seconds_since_win: F64,
   time: F64,
 }
 
@@ -31,10 +33,22 @@ pub fn Scene.paint(self, pen: CanvasRenderingContext2D) {
   for eddy in waiting { swirls.paint_patch(pen, eddy) }
   for turn in turning { swirls.paint_vortex(pen, turn) }
   millpond.paint_bank(pen, side)
-  for sprite in leaf_sprites(@motion, @time) { paint_leaf(pen, sprite) }
+  @paint_leaves(pen)
   for turn in turning { swirls.paint_foam(pen, turn) }
   for eddy in waiting { swirls.paint_waiting_eddy(pen, eddy, @time) }
   if @is_at_rest { @paint_next_move(pen) }
+}
+
+fn Scene.paint_leaves(self, pen: CanvasRenderingContext2D) {
+  (side, age) = (@motion.pond.side, @seconds_since_win)
+  sprites = leaf_sprites(@motion, @time)
+  if age == 0.0 {
+    for sprite in sprites { paint_leaf(pen, sprite) }
+  } else {
+    for sprite in sprites { celebration.paint_glow(pen, sprite, side, age) }
+    for sprite in sprites { paint_leaf(pen, celebration.blooming(sprite, side, age)) }
+    celebration.paint_fireflies(pen, side, age, @time)
+  }
 }
 
 // In calm water, each leaf that's out of place is framed in the color that belongs there.

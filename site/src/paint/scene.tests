@@ -1,5 +1,7 @@
-import test_tabs { TestColor, wait }
-import ../helpers { aim_at, has_line_at, let_water_rest, open_pond, painted_leaves, stroke_at }
+import test_tabs { TestColor, css, wait }
+import ../helpers {
+  aim_at, has_line_at, let_water_rest, open_pond, painted_leaves, pixels, stroke_at,
+}
 
 with test_tabs
 
@@ -37,4 +39,15 @@ test "a leaf that's out of place is framed in the color that belongs there" {
   red = TestColor { r: 255, g: 107, b: 111 }
   expect has_line_at(tab, 5.5, 4.05, red)
   expect not has_line_at(tab, 6.5, 4.05, red)
+}
+
+test "the water glows between the leaves of a finished picture, until that's undone" {
+  tab = open_pond()
+  gap = pixels(tab.bounding_box(css("#pond")).width, 7, 3.0)
+  stroke_at(tab, 3, 4, 4)
+  wait(3s)
+  expect tab.color_at(css("#pond"), gap, gap).r > 100
+  tab.click("Undo")
+  let_water_rest(tab)
+  expect tab.color_at(css("#pond"), gap, gap).r < 60
 }

@@ -15,6 +15,7 @@ pub var place = first_place
 pub var game = Game(first_place.level().puzzle())
 pub var motion = Motion(first_place.level().puzzle().start)
 pub var paddle = Paddle { size: 3 }
+pub var seconds_since_win = 0.0
 
 // The hint that was asked for, until the game next changes.
 pub var hint: Hint? = none
@@ -49,6 +50,7 @@ pub fn open(place: Place) {
 
 pub fn let_time_pass(seconds: F64) {
   if not @is_at_rest { _ = @motion.advance(@water.beats, seconds) }
+  @seconds_since_win = if @verdict == :solved { @seconds_since_win + seconds } else { 0.0 }
 }
 
 pub fn hold_paddle(point: Point, grip: Grip) { @paddle = Paddle { ..@paddle, point, grip } }

@@ -14,6 +14,7 @@ fn scene_at(time: F64) -> Scene {
     is_at_rest: session.is_at_rest,
     aimed: session.aimed,
     hint: session.hint,
+    seconds_since_win: session.seconds_since_win,
     time,
   }
 }
