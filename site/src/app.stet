@@ -1,6 +1,7 @@
 import icons { Icon }
 import widgets/toasts
 import ./play/keys
+import ./play/preferences
 import ./play/session
 import ./play/travel
 import ./views/controls { PaddlePicker, SpinPicker, Tools }
@@ -56,6 +57,13 @@ view Masthead() {
     <button class="ghost" aria-label="Copy link" on.click={travel.copy_link()}>
       <Icon name={icons.link}/>
       <span class="wide-only">"Copy link"</span>
+    </button>
+    <button
+      class="ghost icon"
+      aria-label={if preferences.has_sound { "Turn sound off" } else { "Turn sound on" }}
+      on.click={preferences.toggle_sound()}
+    >
+      <Icon name={if preferences.has_sound { icons.volume_2 } else { icons.volume_x }}/>
     </button>
   </header>
 }

@@ -80,3 +80,11 @@ test "the verdict waits for the leaves, and an undo in the middle of a turn runs
   expect painted_leaves(tab, 7) == jumbled_heart
   expect status(tab) == "Calm water, with 4 leaves out of place."
 }
+
+test "the sound stays off after a reload, and the game plays without it" {
+  tab = open_pond()
+  tab.click("Turn sound off")
+  tab.reload()
+  stroke_at(tab, 3, 4, 4)
+  expect status(tab) == won and tab.is_visible("Turn sound on")
+}

@@ -8,6 +8,7 @@ import ./layout { Point, middle_of }
 import ./motion { Motion }
 import ./paddle { Grip, Paddle }
 import ./progress
+import ./sound
 
 const first_place = Place.numbered(1)
 
@@ -49,7 +50,15 @@ pub fn open(place: Place) {
 }
 
 pub fn let_time_pass(seconds: F64) {
-  if not @is_at_rest { _ = @motion.advance(@water.beats, seconds) }
+  if not @is_at_rest {
+    begun = @motion.advance(@water.beats, seconds)
+    for whirlpool in begun {
+      if not @motion.is_rewinding { sound.drop(whirlpool) }
+    }
+
+    if @verdict == :solved { sound.chime() }
+  }
+
   @seconds_since_win = if @verdict == :solved { @seconds_since_win + seconds } else { 0.0 }
 }
 
@@ -82,6 +91,7 @@ pub fn drift() { play(:drift) }
 
 fn play(move: Move) {
   if not @game.play(move) { return }
+  sound.wake()
   @hint = none
   if not @sizes_left.has(@paddle.size) { choose_next_size() }
   if @game.verdict() == :solved and @place is :numbered(_) { progress.record_solved(@level) }
