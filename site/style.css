@@ -50,10 +50,11 @@ main {
   display: grid;
   grid-template:
     "pond title" auto
+    "pond advice" auto
     "pond pictures" auto
     "pond controls" 1fr
     / var(--pond-width) 23rem;
-  gap: 1.1rem 2.25rem;
+  gap: 0.75rem 2.25rem;
 }
 
 #pond {
@@ -90,8 +91,9 @@ main h2 {
 }
 
 .advice {
+  grid-area: advice;
   min-height: 3em;
-  margin: 0.25rem 0 0;
+  margin: -0.4rem 0 0;
   font-size: 1rem;
   color: var(--muted-foreground);
 }
@@ -255,4 +257,119 @@ dialog {
 
 @media (hover: none) {
   .tip { display: none }
+}
+
+/* A short laptop screen has no room for the tip, or for pictures at their full size. */
+@media (max-height: 44rem) {
+  .millpond > header { height: 3.25rem }
+
+  .pictures { grid-template-columns: 9rem 9rem }
+
+  .controls { gap: 0.5rem }
+
+  .standing { min-height: 4rem }
+
+  .tip { display: none }
+}
+
+/* On a small or upright screen the panel is compact, and its pictures are beside the title. */
+@media (orientation: portrait) and (max-width: 64rem), (max-width: 48rem), (max-height: 34rem) {
+  .millpond > header {
+    height: 3rem;
+    padding: 0;
+  }
+
+  .millpond > header span,
+  .tip,
+  .picker > span,
+  .picker .wide-only,
+  #target small { display: none }
+
+  h1 { font-size: 1.25rem }
+
+  main h2 { font-size: 1.35rem }
+
+  .caption { font-size: 0.65rem }
+
+  .advice {
+    min-height: 2.6em;
+    margin: 0;
+    font-size: 0.85rem;
+    line-height: 1.3;
+  }
+
+  .pictures {
+    grid-template-columns: 1fr 1fr;
+    gap: 0.5rem;
+  }
+
+  .pictures figcaption,
+  .pictures small {
+    margin-top: 0.15rem;
+    font-size: 0.7rem;
+    line-height: 1.15;
+    white-space: nowrap;
+  }
+
+  .controls {
+    grid-template-columns: 1fr 5.5rem;
+    gap: 0.4rem;
+  }
+
+  .tools,
+  .standing { grid-column: span 2 }
+
+  .picker { display: block }
+
+  .picker button { font-size: 0.85rem }
+
+  .standing {
+    min-height: 3.5rem;
+    padding: 0.3rem 0.4rem 0.3rem 0.75rem;
+  }
+
+  /* The Stroke button has to be within reach of the pond, so it comes first. */
+  .standing { order: -1 }
+
+  .standing p { font-size: 0.9rem }
+
+  /* The pond lies between the pictures and the controls. */
+  .millpond { width: min(100% - 1rem, max(24rem, 100dvh - 27rem)) }
+
+  main {
+    grid-template:
+      "title pictures" auto
+      "advice advice" auto
+      "pond pond" auto
+      "controls controls" auto
+      / minmax(0, 1fr) min(16rem, 66%);
+    gap: 0.4rem 0.5rem;
+    padding-bottom: 0.5rem;
+  }
+
+  #pond {
+    max-width: max(18rem, 100dvh - 25rem);
+    margin-inline: auto;
+  }
+}
+
+/* On a phone that's on its side, the pond takes the whole height, to the left of everything else. */
+@media (orientation: landscape) and (max-height: 34rem) and (min-width: 38rem) {
+  .millpond {
+    --pond-width: min(100dvh - 0.5rem, 100vw - 24rem);
+    width: calc(var(--pond-width) + 23.5rem);
+    padding-left: calc(var(--pond-width) + 0.75rem);
+  }
+
+  .millpond > header { height: 2.5rem }
+
+  #pond {
+    position: fixed;
+    top: 0.25rem;
+    left: calc(50% - (var(--pond-width) + 23.5rem) / 2);
+    width: var(--pond-width);
+    max-width: none;
+  }
+
+  main { gap: 0.15rem 0.5rem }
 }

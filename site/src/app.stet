@@ -24,8 +24,8 @@ view Page() {
       <hgroup>
         <p class="caption">{session.place.caption()}</p>
         <h2>{session.level.name}</h2>
-        <p class="advice">{session.level.advice}</p>
       </hgroup>
+      <p class="advice">{session.level.advice}</p>
       <Pictures/>
       <div class="controls">
         <PaddlePicker/>

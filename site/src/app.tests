@@ -88,3 +88,14 @@ test "the sound stays off after a reload, and the game plays without it" {
   stroke_at(tab, 3, 4, 4)
   expect status(tab) == won and tab.is_visible("Turn sound on")
 }
+
+test "on each kind of screen, the pond and the Stroke button are in view together" {
+  (width, height) = each((360, 640), (390, 780), (844, 390), (820, 1180), (1366, 650))
+  tab = open_pond("/?pond=15")
+  tab.resize(width, height)
+  tab.press("h")
+  expect not tab.overflows_horizontally(css("html"))
+  (pond, button) = (tab.bounding_box(css("#pond")), tab.bounding_box("Stroke"))
+  expect not pond.overlaps(button) and pond.width.is_near(pond.height, 1.0)
+  for box in [pond, button] { expect box.y >= 0.0 and box.y + box.height <= F64(height) }
+}
