@@ -62,3 +62,70 @@ test "the forecast is where the leaves come to rest" {
   expect game.forecast(other) == played(puzzle(), [first, other]).pond()
   expect game.forecast(:drift) == played(puzzle(), [first, :drift, :drift]).pond()
 }
+
+// A plain model of the brief, which shares no code with the rules. It keeps a grid of letters, and
+// gives each whirlpool a birth number.
+data ModelWhirlpool { left: Int, top: Int, size: Int, is_clockwise: Bool, born: Int }
+data Model { grid: List<List<u8>>, waiting: List<ModelWhirlpool> = [], births: Int = 0 }
+
+fn Model.add(edit self, left: Int, top: Int, size: Int, is_clockwise: Bool) {
+  @waiting.push(ModelWhirlpool { left, top, size, is_clockwise, born: @births })
+  @births += 1
+}
+
+fn Model.act(edit self) {
+  var acting = replace(edit @waiting, [])
+  while acting.max_by(it => (it.size, -it.born)) is some(next) {
+    acting.retain(it => it.born != next.born)
+    for _ in 0..if next.is_clockwise { 1 } else { 3 } { @rotate(next) }
+    if next.size == 2 { continue }
+    shift = if next.is_clockwise { 0 } else { 1 }
+    @add(next.left + shift, next.top, next.size - 1, not next.is_clockwise)
+    @add(next.left + 1 - shift, next.top + 1, next.size - 1, not next.is_clockwise)
+  }
+}
+
+// Each row of the square becomes its old column, read from the bottom up.
+fn Model.rotate(edit self, square: ModelWhirlpool) {
+  before = copy @grid
+  for y in 0..square.size {
+    for x in 0..square.size {
+      @grid[square.top + y][square.left + x] =
+        before[square.top + square.size - 1 - x][square.left + y]
+    }
+  }
+}
+
+type Offset = Int where 0 <= it <= 3
+type Width = Int where 3 <= it <= 5
+
+test "any moves leave the leaves as the plain model does" (
+  tries: List<(Width, Offset, Offset, Bool)?>,
+) {
+  patchwork = drawing("ROGWV.RO GWV.ROGW V.ROGWV. OGWV.ROG WV.ROGWV .ROGWV.R RGVOW.GR VW.GROWV")
+  strokes = [5, 5, 4, 4, 3, 3].map(size => Move.stroke(clockwise(size, 1, 2)))
+  var game = Game(Puzzle(patchwork, strokes))
+  var model = Model {
+    grid: game.pond().picture().letters().words().list().map(row => concat([row])),
+  }
+
+  for tried in tries {
+    if tried is some((size, left, top, is_clockwise)) {
+      stroke = if is_clockwise {
+        clockwise(size, left, top)
+      } else {
+        counterclockwise(size, left, top)
+      }
+
+      if not game.play(:stroke(stroke)) { continue }
+      model.add(left, top, size, is_clockwise)
+    } else {
+      expect game.play(:drift) == not model.waiting.is_empty()
+    }
+
+    model.act()
+    while game.strokes_left() == 0 and not model.waiting.is_empty() { model.act() }
+    expect game.pond().picture().letters() == model.grid.map(row => row.utf8_lossy()).join(" ")
+    expect (game.verdict() == :stirring) == not model.waiting.is_empty()
+  }
+}

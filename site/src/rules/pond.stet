@@ -27,6 +27,10 @@ pub fn Pond.new(picture: Picture) -> Pond {
 }
 
 pub fn Pond.shows(self, picture: Picture) -> Bool {
+  claim result
+    == (@side == picture.rows.size
+      and every leaf in @leaves { picture.rows[leaf.cell.row][leaf.cell.column] == leaf.color })
+
   @side == picture.side() and @leaves.all(leaf => leaf.is_placed_in(picture))
 }
 

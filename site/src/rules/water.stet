@@ -17,8 +17,6 @@ pub data Beat { turns: List<Whirlpool> }
 // The eddies that this beat leaves for the next. One that's shed earlier is older.
 pub fn Beat.shed(self) -> List<Whirlpool> { @turns.flat_map(whirlpool => whirlpool.shed()) }
 
-fn is_larger(a: Whirlpool, b: Whirlpool) -> Bool { a.size > b.size }
-
 // The beat in which the waiting eddies, listed from the oldest, meet a move.
 pub fn Beat.new(eddies: [Whirlpool], move: Move) -> Beat {
   // A stroke is younger than any eddy that was waiting for it.
@@ -30,11 +28,11 @@ pub fn Beat.new(eddies: [Whirlpool], move: Move) -> Beat {
     every i in 0..j { result.turns[i].size >= result.turns[j].size }
   }
 
-  claim keeps_ties(result.turns, oldest_first, is_larger)
+  claim keeps_ties(result.turns, oldest_first, (a, b) => a.size > b.size)
 
   var turns: List<Whirlpool> = eddies
   if move is :stroke(stroke) { turns.push(stroke) }
-  turns.sort_with(is_larger)
+  turns.sort_by(whirlpool => -whirlpool.size)
   Beat { turns }
 }
 
@@ -52,7 +50,7 @@ pub type Water {
 // The water after `moves`, starting from calm.
 pub fn Water.new(side: Size, moves: [Move]) -> Water {
   require moves.all(move => move.is_within(side))
-  claim result.side == side
+  claim result.side == side and result.beats.size == moves.size
 
   var water = Water { side, beats: [], eddies: [] }
   for move in moves { water.advance(move) }
@@ -64,6 +62,7 @@ pub fn Water.is_calm(self) -> Bool { @eddies.is_empty() }
 // Every turn so far, in order.
 pub fn Water.turns(self) -> List<Whirlpool> {
   claim result.all(whirlpool => whirlpool.is_within(@side))
+  claim result.size == @beats.sum(beat => beat.turns.size)
 
   @beats.flat_map(beat => beat.turns)
 }
@@ -82,7 +81,7 @@ pub fn Water.advance(edit self, move: Move) {
 // The water once it has been left to drift until the last eddy dies.
 pub fn Water.settled(self) -> Water {
   claim terminates
-  claim result.is_calm() and result.side == @side
+  claim result.eddies.is_empty() and result.side == @side
 
   var water = copy self
 

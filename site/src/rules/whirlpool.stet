@@ -23,6 +23,8 @@ pub fn Spin.sign(self) -> Int {
 pub data Whirlpool { left: Int, top: Int, size: Int, spin: Spin } where size >= smallest_size
 
 pub fn Whirlpool.covers(self, cell: Cell) -> Bool {
+  claim result == (offset(self, cell).0.abs() < @size and offset(self, cell).1.abs() < @size)
+
   @left <= cell.column < @left + @size and @top <= cell.row < @top + @size
 }
 
@@ -32,6 +34,8 @@ pub fn Whirlpool.is_within(self, side: Int) -> Bool {
 
 pub fn Whirlpool.overlaps(self, other: Whirlpool) -> Bool {
   claim every cell: Cell { result or not (@covers(cell) and other.covers(cell)) }
+  spec shared = Cell { column: max(@left, other.left), row: max(@top, other.top) }
+  claim if result { @covers(shared) and other.covers(shared) }
 
   max(@left, other.left) < min(@left + @size, other.left + other.size)
     and max(@top, other.top) < min(@top + @size, other.top + other.size)
@@ -66,7 +70,7 @@ pub fn Whirlpool.carry(self, cell: Cell) -> Cell {
 // The eddies that are left once this has turned, with the older one first. They sit in two opposite
 // corners: top left and bottom right after a clockwise turn, and the other two otherwise.
 pub fn Whirlpool.shed(self) -> List<Whirlpool> {
-  claim result.size == if @size == smallest_size { 0 } else { 2 }
+  claim result.size == if @size == 2 { 0 } else { 2 }
   claim every eddy in result { eddy.size == @size - 1 and eddy.spin != @spin }
   claim every eddy in result { is_in_corner(eddy, self) }
   claim if result.size == 2 {
