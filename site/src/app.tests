@@ -99,3 +99,34 @@ test "on each kind of screen, the pond and the Stroke button are in view togethe
   expect not pond.overlaps(button) and pond.width.is_near(pond.height, 1.0)
   for box in [pond, button] { expect box.y >= 0.0 and box.y + box.height <= F64(height) }
 }
+
+test "a double click makes one stroke" {
+  tab = open_pond("/?pond=3")
+  tab.double_click(css("#pond"))
+  let_water_rest(tab)
+  expect tab.is_visible("3 by 3 paddle, 1 left")
+}
+
+test "a click with Control held, which is a right click on a Mac, makes no stroke" {
+  tab = open_pond()
+  tab.key_down("control")
+  tab.click(css("#pond"))
+  tab.key_up("control")
+  expect tab.is_disabled("Undo")
+}
+
+test "saved progress that's damaged, or storage that's full, doesn't stop the game" {
+  tab = open_pond()
+  tab.store(:local, "eddies-progress", "\{\"solved\": 7")
+  tab.reload()
+  tab.set_storage_full(true)
+  stroke_at(tab, 3, 4, 4)
+  expect status(tab) == won
+  tab.click("Next pond")
+  expect tab.texts(css("main h2")) == ["Daisy"]
+}
+
+test "random clicks and keys never break the page" {
+  set_time_limit(120s)
+  open_pond("/?pond=10").run_random_steps(60)
+}

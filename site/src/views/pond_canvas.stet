@@ -45,9 +45,11 @@ pub view PondCanvas() {
   }
 
   // The second half of a double click isn't a stroke, and nor is a press that's dragged away.
+  // On a Mac, a click with Control held is a right click.
   fn click(event: PointerEvent) {
     is_on_pond = 0.0 <= event.x <= event.width and 0.0 <= event.y <= event.height
-    if is_on_pond and not @is_by_touch and event.click_count <= 1 { session.stroke() }
+    is_plain_click = event.click_count <= 1 and not event.ctrl
+    if is_on_pond and is_plain_click and not @is_by_touch { session.stroke() }
   }
 
   fn confirm(event: KeyEvent) {
