@@ -130,3 +130,11 @@ test "random clicks and keys never break the page" {
   set_time_limit(120s)
   open_pond("/?pond=10").run_random_steps(60)
 }
+
+test "a paddle that's used up gives way to the next, and Undo hands it back" {
+  tab = open_pond("/?pond=7")
+  stroke_at(tab, 4, 0, 0)
+  expect tab.attribute("3 by 3 paddle, 1 left", "aria-pressed") == "true"
+  tab.click("Undo")
+  expect tab.attribute("4 by 4 paddle, 1 left", "aria-pressed") == "true"
+}

@@ -1,5 +1,6 @@
 // Paints one frame of the pond, from the water up.
 import browser
+import ../play/layout { Point, middle_of }
 import ../play/motion { Motion }
 import ../rules/hint { Hint }
 import ../rules/picture { Picture }
@@ -75,6 +76,25 @@ fn Scene.paint_next_move(self, pen: CanvasRenderingContext2D) {
     swirls.paint_stroke(pen, stroke, @time)
   }
 
+  for label in @order_labels() { swirls.paint_label(pen, label.text, label.middle) }
+}
+
+data Label { text: Text, middle: Point }
+
+// Numbers the next move's whirlpools in the order that they'll act. Those with the same middle
+// share a label.
+fn Scene.order_labels(self) -> List<Label> {
   beat = Beat(@motion.waiting(), if @aimed is some(stroke) { :stroke(stroke) } else { :drift })
-  if beat.turns.size > 1 { swirls.paint_order(pen, beat.turns) }
+  if beat.turns.size < 2 { return [] }
+  var labels = List<Label>()
+  for before, whirlpool in beat.turns {
+    middle = middle_of(whirlpool)
+    if labels.find_where(label => label.middle == middle) is some(at) {
+      labels[at].text.add(",{before + 1}")
+    } else {
+      labels.push(Label { text: "{before + 1}", middle })
+    }
+  }
+
+  labels
 }

@@ -81,21 +81,7 @@ pub fn paint_foam(pen: CanvasRenderingContext2D, turn: Turn) {
   pen.restore()
 }
 
-// Numbers the whirlpools in the order that they'll act. Those with the same middle share a label.
-pub fn paint_order(pen: CanvasRenderingContext2D, turns: [Whirlpool]) {
-  for first, whirlpool in turns {
-    middle = middle_of(whirlpool)
-    if turns[..first].any(earlier => middle_of(earlier) == middle) { continue }
-    var numbers = List<Text>()
-    for at, other in turns {
-      if middle_of(other) == middle { numbers.push("{at + 1}") }
-    }
-
-    paint_label(pen, numbers.join(","), middle)
-  }
-}
-
-fn paint_label(pen: CanvasRenderingContext2D, text: Str, middle: Point) {
+pub fn paint_label(pen: CanvasRenderingContext2D, text: Str, middle: Point) {
   // Browsers won't draw a font that's a fraction of a unit high, so this is drawn large and shrunk.
   pen.save()
   pen.translate(middle.x, middle.y)

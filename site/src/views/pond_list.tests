@@ -14,6 +14,9 @@ test "a solved pond leads to the next, and is remembered after a reload" {
   tab.click("Ponds")
   expect tab.is_visible("1 of 15 solved. Play them in any order.")
   expect tab.is_visible("1. Heart, solved") and tab.is_visible("2. Daisy")
+  expect tiles(tab, ".ponds .solved", 7)
+    == ".RR.RR. RWRRRRR RWRRRRR RRRRRRR .RRRRR. ..RRR.. ...R..."
+  expect tiles(tab, ".ponds [aria-current]", 7) == tiles(tab, "#forecast", 7)
 }
 
 test "a pond that's missed isn't counted as solved" {
