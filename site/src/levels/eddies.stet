@@ -32,7 +32,7 @@ pub const levels: List<Level> = [
   },
   Level {
     name: "Butterfly",
-    advice: "One stroke for each wing. Which comes first?",
+    advice: "Two wide strokes have crumpled these wings. Which comes first?",
     solution: [counterclockwise(4, 0, 2), clockwise(4, 2, 0)],
     drawing: """
       ..W.W..
