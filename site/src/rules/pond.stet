@@ -77,7 +77,6 @@ pub fn Pond.after(self, turns: [Whirlpool]) -> Pond {
 
   var pond = copy self
   for done, whirlpool in turns {
-    invariant pond.side == @side
     invariant every i, leaf in @leaves {
       pond.leaves[i].color == leaf.color
         and destination(turns[done..], pond.leaves[i].cell) == destination(turns, leaf.cell)
@@ -99,7 +98,7 @@ pub fn Pond.before(self, turns: [Whirlpool]) -> Pond {
 
   var pond = copy self, remaining = turns.size
   while remaining > 0 {
-    invariant 0 <= remaining <= turns.size and pond.side == @side
+    // The turns that have been run backward so far would carry each leaf to where it was.
     invariant every i, leaf in pond.leaves {
       @leaves[i] == Leaf { color: leaf.color, cell: destination(turns[remaining..], leaf.cell) }
     }

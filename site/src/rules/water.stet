@@ -88,7 +88,6 @@ pub fn Water.settled(self) -> Water {
   // No eddy is wider than the pond, and each drift leaves them all one smaller.
   var widest: Int = @side
   while widest >= smallest_size and not water.is_calm() {
-    invariant water.side == @side
     invariant every eddy in water.eddies { eddy.size <= widest }
 
     water.advance(:drift)
