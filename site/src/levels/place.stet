@@ -1,12 +1,15 @@
 // Which pond is being played, and how that's written in the page's address.
 import ./course
 import ./level { Level }
-import ./wild { Weather, wild_level }
+import ./wild { Seed, Weather, wild_level }
 
-pub type Place = numbered(Int) | wild(weather: Weather, seed: Int)
+pub type Place = numbered(Int) | wild(weather: Weather, seed: Seed)
 
 // Reads "7" or "gust-1234".
 pub fn Place.parse(text: Str) -> Place? {
+  // No address leads past either end of the course.
+  claim if result is some(:numbered(number)) { 1 <= number <= course.levels.size }
+
   if text.cut('-') is (name, some(seed)) {
     return :wild(try Weather.from_name(name), try seed.parse_digits(10))
   }
@@ -21,6 +24,12 @@ pub fn Place.code(self) -> Text {
     :numbered(number) => "{number}"
     :wild(weather, seed) => "{weather.name}-{seed}"
   }
+}
+
+// The address of any pond leads back to that pond.
+pub proof fn code_reads_back(place: Place) {
+  require if place is :numbered(number) { 1 <= number <= course.levels.size }
+  claim Place.parse(place.code()) == place
 }
 
 pub fn Place.level(self) -> Level {

@@ -1,5 +1,5 @@
 // Ponds without end, each made from a seed. A link holds only the seed, so a change to how the
-// random numbers are used here changes the pond that an old link opens.
+// random numbers are used here changes the pond that an old link opens. wild.tests would show that.
 import random { Rng }
 import ../rules/game { Game }
 import ../rules/picture { Color, Picture }
@@ -14,6 +14,9 @@ pub table Weather | title: Str | side: Int {
   storm           | "Storm"    | 8
 }
 
+// Any number that a link can hold, which is up to 2^63 - 1.
+pub type Seed = Int where it >= 0
+
 pub fn Weather.paddles(self) -> List<Int> {
   match self {
     :breeze => [3, 3]
@@ -22,7 +25,7 @@ pub fn Weather.paddles(self) -> List<Int> {
   }
 }
 
-pub fn wild_level(weather: Weather, seed: Int) -> Level {
+pub fn wild_level(weather: Weather, seed: Seed) -> Level {
   var rng = random.new(seed)
   loop {
     picture = rosette(edit rng, weather.side)
