@@ -1,5 +1,6 @@
 // Ponds without end, each made from a seed. A link holds only the seed, so a change to how the
 // random numbers are used here changes the pond that an old link opens. wild.tests would show that.
+// Draw only by `below`, `float`, `sample` and `shuffle`, which Stet keeps the same in each release.
 import random { Rng }
 import ../rules/game { Game }
 import ../rules/picture { Color, Picture }
@@ -55,7 +56,7 @@ fn random_moves(edit rng: Rng, weather: Weather) -> List<Move> {
   var sizes = weather.paddles(), moves = List<Move>()
   rng.shuffle(edit sizes)
   for size in sizes {
-    if not moves.is_empty() and rng.chance(0.2) { moves.push(:drift) }
+    if not moves.is_empty() and rng.float() < 0.2 { moves.push(:drift) }
     (left, top) = (rng.below(weather.side - size + 1), rng.below(weather.side - size + 1))
     moves.push(:stroke(Whirlpool { left, top, size, spin: Spin.all[rng.below(2)] }))
   }
