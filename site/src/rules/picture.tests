@@ -9,3 +9,13 @@ test "a picture is read row by row, and written back the same" {
 test "a picture has to be square, and use only the leaves' letters" {
   expect Picture.parse(each("RR RR RR", "RR R", "RX RR")) is none
 }
+
+// A wild pond's picture is handed over as its letters.
+test "any picture is read back from its letters" (colors: [Color; 16], side: u8) {
+  size = side % 5
+  picture = Picture {
+    rows: List.filled_by(size, row => List.filled_by(size, column => colors[4 * row + column])),
+  }
+
+  expect Picture.parse(picture.letters()) == picture
+}

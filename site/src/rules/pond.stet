@@ -39,14 +39,25 @@ pub fn Leaf.is_placed_in(self, picture: Picture) -> Bool { picture.color_at(@cel
 pub fn Pond.misplaced_count(self, picture: Picture) -> Int {
   require @side == picture.side()
   claim (result == 0) == @shows(picture)
+  claim result == @leaves.count(leaf => picture.rows[leaf.cell.row][leaf.cell.column] != leaf.color)
 
   @leaves.count(leaf => not leaf.is_placed_in(picture))
 }
 
 // What the leaves look like now.
 pub fn Pond.picture(self) -> Picture {
+  claim @shows(result)
+
   var rows = List.filled(@side, List.filled(@side, Color.green))
-  for leaf in @leaves { rows[leaf.cell.row][leaf.cell.column] = leaf.color }
+  for done, leaf in @leaves {
+    invariant rows.size == @side and every row in rows { row.size == @side }
+    invariant every i in 0..done {
+      rows[@leaves[i].cell.row][@leaves[i].cell.column] == @leaves[i].color
+    }
+
+    rows[leaf.cell.row][leaf.cell.column] = leaf.color
+  }
+
   Picture { rows }
 }
 

@@ -23,19 +23,28 @@ pub fn Spin.sign(self) -> Int {
 pub data Whirlpool { left: Int, top: Int, size: Int, spin: Spin } where size >= smallest_size
 
 pub fn Whirlpool.covers(self, cell: Cell) -> Bool {
-  claim result == (offset(self, cell).0.abs() < @size and offset(self, cell).1.abs() < @size)
+  claim result == is_inside(self, cell)
 
   @left <= cell.column < @left + @size and @top <= cell.row < @top + @size
 }
 
 pub fn Whirlpool.is_within(self, side: Int) -> Bool {
+  // A square fits exactly when its first and last cells are in the pond, so it may touch the bank.
+  claim result
+    == (Cell { column: @left, row: @top }.is_within(side)
+      and @left + @size - 1 < side
+      and @top + @size - 1 < side)
+
   0 <= @left and @left + @size <= side and 0 <= @top and @top + @size <= side
 }
 
 pub fn Whirlpool.overlaps(self, other: Whirlpool) -> Bool {
-  claim every cell: Cell { result or not (@covers(cell) and other.covers(cell)) }
+  claim every cell: Cell {
+    result or not (is_inside(self, cell) and is_inside(other, cell))
+  }
+
   spec shared = Cell { column: max(@left, other.left), row: max(@top, other.top) }
-  claim if result { @covers(shared) and other.covers(shared) }
+  claim if result { is_inside(self, shared) and is_inside(other, shared) }
 
   max(@left, other.left) < min(@left + @size, other.left + other.size)
     and max(@top, other.top) < min(@top + @size, other.top + other.size)
@@ -49,6 +58,11 @@ spec fn offset(whirlpool: Whirlpool, cell: Cell) -> (Int, Int) {
     2 * (cell.column - whirlpool.left) + 1 - whirlpool.size,
     2 * (cell.row - whirlpool.top) + 1 - whirlpool.size,
   )
+}
+
+spec fn is_inside(whirlpool: Whirlpool, cell: Cell) -> Bool {
+  (across, down) = offset(whirlpool, cell)
+  across.abs() < whirlpool.size and down.abs() < whirlpool.size
 }
 
 // Where a leaf that's in `cell` ends up.
@@ -76,6 +90,8 @@ pub fn Whirlpool.shed(self) -> List<Whirlpool> {
   claim if result.size == 2 {
     result[0].top < result[1].top and result[0].left != result[1].left
   }
+
+  claim if result.size == 2 { (result[0].left == @left) == (@spin == :clockwise) }
 
   if @size == smallest_size { return [] }
   (size, spin) = (@size - 1, @spin.opposite())
