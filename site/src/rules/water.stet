@@ -1,4 +1,5 @@
 // How the water moves from one move to the next. None of this depends on the leaves.
+import ./brief
 import ./whirlpool { Whirlpool, smallest_size }
 
 // To drift is to let the eddies turn without making a stroke.
@@ -15,7 +16,11 @@ pub fn Move.is_within(self, side: Int) -> Bool {
 pub data Beat { turns: List<Whirlpool> }
 
 // The eddies that this beat leaves for the next. One that's shed earlier is older.
-pub fn Beat.shed(self) -> List<Whirlpool> { @turns.flat_map(whirlpool => whirlpool.shed()) }
+pub fn Beat.shed(self) -> List<Whirlpool> {
+  claim result == brief.waiting_after(@turns)
+
+  @turns.flat_map(whirlpool => whirlpool.shed())
+}
 
 // The beat in which the waiting eddies, listed from the oldest, meet a move.
 pub fn Beat.new(eddies: [Whirlpool], move: Move) -> Beat {
@@ -47,6 +52,13 @@ pub type Water {
   claim every beat in @beats { beat.turns.all(whirlpool => whirlpool.is_within(@side)) }
   claim every eddy in @eddies { eddy.is_within(@side) }
 
+  // The waiting eddies are just those that the last beat shed.
+  claim @eddies == brief.waiting_after(last_turns(@beats))
+
+pub spec fn last_turns(beats: [Beat]) -> [Whirlpool] {
+  if beats.is_empty() { [] } else { beats[beats.size - 1].turns }
+}
+
 // The water after `moves`, starting from calm.
 pub fn Water.new(side: Size, moves: [Move]) -> Water {
   require moves.all(move => move.is_within(side))
@@ -72,8 +84,10 @@ pub fn Water.advance(edit self, move: Move) {
   claim @side == old @side
   claim @beats == old @beats + [Beat(old @eddies, move)]
   claim @eddies == Beat(old @eddies, move).shed()
+  claim last_turns(@beats) == brief.next_turns(last_turns(old @beats), move)
 
   beat = Beat(@eddies, move)
+  proof brief.sorts_by_age(last_turns(@beats), move, beat.turns)
   @eddies = beat.shed()
   @beats.push(beat)
 }

@@ -1,6 +1,8 @@
 // One whirlpool: the square that it turns, where it carries a leaf, and what it leaves behind.
 // A paddle stroke and an eddy are the same thing here, and differ only in what starts them.
 
+import ./brief
+
 // A single cell has nothing to turn, so this is where eddies die out.
 pub const smallest_size = 2
 
@@ -84,6 +86,7 @@ pub fn Whirlpool.carry(self, cell: Cell) -> Cell {
 // The eddies that are left once this has turned, with the older one first. They sit in two opposite
 // corners: top left and bottom right after a clockwise turn, and the other two otherwise.
 pub fn Whirlpool.shed(self) -> List<Whirlpool> {
+  claim result == brief.eddies_of(self)
   claim result.size == if @size == 2 { 0 } else { 2 }
   claim every eddy in result { eddy.size == @size - 1 and eddy.spin != @spin }
   claim every eddy in result { is_in_corner(eddy, self) }

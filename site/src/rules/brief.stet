@@ -1,0 +1,84 @@
+// Which whirlpools turn in a whole game, and in what order, written out from the brief. None of
+// this is built or run. The claims on the water, puzzles and games say that the code agrees with
+// it, so it must never call that code.
+import ./water { Move }
+import ./whirlpool { Whirlpool }
+
+part proofs/brief
+
+// Two eddies, one cell narrower and with the other spin, in the corners that the spin picks.
+pub spec fn eddies_of(parent: Whirlpool) -> [Whirlpool] {
+  if parent.size == 2 { return [] }
+
+  // No pond reaches this far, but a spec has to have an answer that fits in an Int.
+  if max(parent.left, parent.top) == Int.max_value() { return [] }
+  (left, top, size) = (parent.left, parent.top, parent.size - 1)
+  match parent.spin {
+    :clockwise => [
+      Whirlpool { left, top, size, spin: :counterclockwise },
+      Whirlpool { left: left + 1, top: top + 1, size, spin: :counterclockwise },
+    ]
+    :counterclockwise => [
+      Whirlpool { left: left + 1, top, size, spin: :clockwise },
+      Whirlpool { left, top: top + 1, size, spin: :clockwise },
+    ]
+  }
+}
+
+// The eddies that `turns` leave for the next move.
+pub spec fn waiting_after(turns: [Whirlpool]) -> [Whirlpool] {
+  turns.flat_map(turn => eddies_of(turn))
+}
+
+// An eddy waits for just one move, so its age is told by which turn of the last move shed it.
+spec data Aged { whirlpool: Whirlpool, born: Int }
+
+spec fn shed_by(turns: [Whirlpool]) -> [Aged] {
+  latest = turns.last() else return []
+  born = turns.size - 1
+  shed_by(turns[..born]) + eddies_of(latest).map(eddy => Aged { whirlpool: eddy, born })
+}
+
+// All that acts on `move`, if `last` were the turns of the move before. A stroke is the youngest.
+spec fn contenders(last: [Whirlpool], move: Move) -> [Aged] {
+  match move {
+    :stroke(stroke) => shed_by(last) + [Aged { whirlpool: stroke, born: last.size }]
+    :drift => shed_by(last)
+  }
+}
+
+// Of two twins, the upper is older.
+spec fn is_older(a: Aged, b: Aged) -> Bool {
+  a.born < b.born or (a.born == b.born and a.whirlpool.top < b.whirlpool.top)
+}
+
+// From largest to smallest, with the older first on a tie.
+spec fn acts_before(a: Aged, b: Aged) -> Bool {
+  a.whirlpool.size > b.whirlpool.size or (a.whirlpool.size == b.whirlpool.size and is_older(a, b))
+}
+
+spec fn is_ranked(all: [Aged]) -> Bool {
+  every j in 0..all.size {
+    every i in 0..j { not acts_before(all[j], all[i]) }
+  }
+}
+
+spec fn ranked(all: [Aged]) -> [Aged] {
+  claim is_permutation(result, all) and is_ranked(result)
+
+  latest = all.last() else return []
+  inserted(latest, ranked(all[..all.size - 1]))
+}
+
+spec fn inserted(item: Aged, all: [Aged]) -> [Aged] {
+  claim is_permutation(result, all + [item])
+  claim if is_ranked(all) { is_ranked(result) }
+
+  last = all.last() else return [item]
+  if acts_before(item, last) { inserted(item, all[..all.size - 1]) + [last] } else { all + [item] }
+}
+
+// The turns of `move`, in order, if `last` were the turns of the move before.
+pub spec fn next_turns(last: [Whirlpool], move: Move) -> [Whirlpool] {
+  ranked(contenders(last, move)).map(aged => aged.whirlpool)
+}

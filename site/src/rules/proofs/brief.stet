@@ -1,0 +1,69 @@
+part of brief
+
+proof fn shed_in_order_of_age(turns: [Whirlpool]) {
+  claim shed_by(turns).map(aged => aged.whirlpool) == waiting_after(turns)
+  claim every aged in shed_by(turns) { aged.born < turns.size }
+  claim every j in 0..shed_by(turns).size {
+    every i in 0..j { is_older(shed_by(turns)[i], shed_by(turns)[j]) }
+  }
+
+  if turns.size > 0 { shed_in_order_of_age(turns[..turns.size - 1]) }
+}
+
+proof fn stable_sort_is_by_age(all: [Aged], turns: [Whirlpool]) {
+  require every j in 0..all.size {
+    every i in 0..j { is_older(all[i], all[j]) }
+  }
+
+  require every j in 0..turns.size {
+    every i in 0..j { turns[i].size >= turns[j].size }
+  }
+
+  require keeps_ties(turns, all.map(aged => aged.whirlpool), (a, b) => a.size > b.size)
+  claim turns == ranked(all).map(aged => aged.whirlpool)
+
+  by_rule = ranked(all)
+  plain = all.map(aged => aged.whirlpool)
+  acting = by_rule.map(aged => aged.whirlpool)
+  sources = by_rule.map(aged => all.find(aged) else 0)
+  prove every i in 0..all.size { all.find(all[i]) == i }
+  prove every aged in by_rule { all.has(aged) }
+  prove every i in 0..all.size { 0 <= sources[i] < all.size and all[sources[i]] == by_rule[i] }
+  prove is_permutation(sources, range_list(0, all.size)) by {
+    permutation_map(by_rule, all, aged => all.find(aged) else 0)
+    prove all.map(aged => all.find(aged) else 0) == range_list(0, all.size)
+  }
+
+  prove is_gathered(acting, plain, sources)
+  prove every j in 0..all.size {
+    every i in 0..j { by_rule[i] != by_rule[j] }
+  }
+
+  prove every j in 0..all.size {
+    every i in 0..j { acting[i].size >= acting[j].size }
+  }
+
+  prove every j in 0..all.size {
+    every i in 0..j { acting[i].size > acting[j].size or sources[i] < sources[j] }
+  }
+
+  keeps_ties_by_indexes(acting, plain, sources, (a, b) => a.size > b.size)
+  stable_sorts_agree(turns, acting, plain, (a, b) => a.size > b.size)
+}
+
+// The code keeps no ages. It lists the eddies as they were shed, and its sort by size keeps ties.
+pub proof fn sorts_by_age(last: [Whirlpool], move: Move, turns: [Whirlpool]) {
+  require every j in 0..turns.size {
+    every i in 0..j { turns[i].size >= turns[j].size }
+  }
+
+  require keeps_ties(
+    turns,
+    if move is :stroke(stroke) { waiting_after(last) + [stroke] } else { waiting_after(last) },
+    (a, b) => a.size > b.size,
+  )
+  claim turns == next_turns(last, move)
+
+  shed_in_order_of_age(last)
+  stable_sort_is_by_age(contenders(last, move), turns)
+}
