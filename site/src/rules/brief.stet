@@ -82,3 +82,28 @@ spec fn inserted(item: Aged, all: [Aged]) -> [Aged] {
 pub spec fn next_turns(last: [Whirlpool], move: Move) -> [Whirlpool] {
   ranked(contenders(last, move)).map(aged => aged.whirlpool)
 }
+
+// The turns of the last of `moves`, when they're made in order from calm water.
+pub spec fn turns_on(moves: [Move]) -> [Whirlpool] {
+  latest = moves.last() else return []
+  next_turns(turns_on(moves[..moves.size - 1]), latest)
+}
+
+// The turns of all of `moves`, in order.
+pub spec fn turns_during(moves: [Move]) -> [Whirlpool] {
+  if moves.is_empty() { [] } else { turns_during(moves[..moves.size - 1]) + turns_on(moves) }
+}
+
+// The turns that follow `last` if the water is left alone, until no eddy is waiting.
+pub spec fn aftermath(last: [Whirlpool]) -> [Whirlpool] {
+  decreases widest(last)
+
+  if waiting_after(last).is_empty() { return [] }
+  proof drifting_narrows(last)
+  next_turns(last, :drift) + aftermath(next_turns(last, :drift))
+}
+
+// All that `moves` stir up, to the last eddy.
+pub spec fn turns_until_calm(moves: [Move]) -> [Whirlpool] {
+  turns_during(moves) + aftermath(turns_on(moves))
+}

@@ -59,13 +59,28 @@ pub spec fn last_turns(beats: [Beat]) -> [Whirlpool] {
   if beats.is_empty() { [] } else { beats[beats.size - 1].turns }
 }
 
+pub spec fn all_turns(beats: [Beat]) -> [Whirlpool] { beats.flat_map(beat => beat.turns) }
+
 // The water after `moves`, starting from calm.
 pub fn Water.new(side: Size, moves: [Move]) -> Water {
   require moves.all(move => move.is_within(side))
   claim result.side == side and result.beats.size == moves.size
 
+  // Each move has its own beat, in the order that they were made.
+  claim every i in 0..moves.size { result.beats[i].turns == brief.turns_on(moves[..i + 1]) }
+  claim all_turns(result.beats) == brief.turns_during(moves)
+  claim last_turns(result.beats) == brief.turns_on(moves)
+
   var water = Water { side, beats: [], eddies: [] }
-  for move in moves { water.advance(move) }
+  for done, move in moves {
+    invariant water.side == side and water.beats.size == done
+    invariant every i in 0..done { water.beats[i].turns == brief.turns_on(moves[..i + 1]) }
+    invariant all_turns(water.beats) == brief.turns_during(moves[..done])
+    invariant last_turns(water.beats) == brief.turns_on(moves[..done])
+
+    water.advance(move)
+  }
+
   water
 }
 
@@ -74,6 +89,7 @@ pub fn Water.is_calm(self) -> Bool { @eddies.is_empty() }
 // Every turn so far, in order.
 pub fn Water.turns(self) -> List<Whirlpool> {
   claim result.all(whirlpool => whirlpool.is_within(@side))
+  claim result == all_turns(@beats)
   claim result.size == @beats.sum(beat => beat.turns.size)
 
   @beats.flat_map(beat => beat.turns)
@@ -97,12 +113,19 @@ pub fn Water.settled(self) -> Water {
   claim terminates
   claim result.eddies.is_empty() and result.side == @side
 
+  // Nothing that has happened is changed, and every eddy gets its turn before it dies.
+  claim @beats.is_prefix_of(result.beats)
+  claim all_turns(result.beats) == all_turns(@beats) + brief.aftermath(last_turns(@beats))
+
   var water = copy self
 
   // No eddy is wider than the pond, and each drift leaves them all one smaller.
   var widest: Int = @side
   while widest >= smallest_size and not water.is_calm() {
     invariant every eddy in water.eddies { eddy.size <= widest }
+    invariant @beats.is_prefix_of(water.beats)
+    invariant all_turns(water.beats) + brief.aftermath(last_turns(water.beats))
+      == all_turns(@beats) + brief.aftermath(last_turns(@beats))
 
     water.advance(:drift)
     widest -= 1

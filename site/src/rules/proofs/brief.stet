@@ -67,3 +67,21 @@ pub proof fn sorts_by_age(last: [Whirlpool], move: Move, turns: [Whirlpool]) {
   shed_in_order_of_age(last)
   stable_sort_is_by_age(contenders(last, move), turns)
 }
+
+spec fn widest(turns: [Whirlpool]) -> Int {
+  claim result >= 0 and every turn in turns { turn.size <= result }
+  claim result == 0 or any turn in turns { turn.size == result }
+
+  last = turns.last() else return 0
+  max(widest(turns[..turns.size - 1]), last.size)
+}
+
+proof fn drifting_narrows(last: [Whirlpool]) {
+  require not waiting_after(last).is_empty()
+  claim widest(next_turns(last, :drift)) < widest(last)
+
+  shed_in_order_of_age(last)
+  permutation_map(ranked(shed_by(last)), shed_by(last), aged => aged.whirlpool)
+  prove every eddy in waiting_after(last) { eddy.size < widest(last) }
+  prove every eddy in next_turns(last, :drift) { eddy.size < widest(last) }
+}
