@@ -107,3 +107,10 @@ pub spec fn aftermath(last: [Whirlpool]) -> [Whirlpool] {
 pub spec fn turns_until_calm(moves: [Move]) -> [Whirlpool] {
   turns_during(moves) + aftermath(turns_on(moves))
 }
+
+pub spec fn stroke_count(moves: [Move]) -> Int { moves.count(move => move != :drift) }
+
+// How many of `moves` use a paddle of this size.
+pub spec fn paddle_count(moves: [Move], size: Int) -> Int {
+  moves.count(move => move is :stroke(stroke) and stroke.size == size)
+}

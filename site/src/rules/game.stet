@@ -1,4 +1,5 @@
 // One try at a puzzle. Only the moves are kept, and the water and the leaves follow from them.
+import ./brief { paddle_count, stroke_count }
 import ./pond { Pond }
 import ./puzzle { Puzzle, stroke_sizes }
 import ./water { Move, Water }
@@ -14,18 +15,47 @@ pub type Verdict =
 pub type Game { pub readonly puzzle: Puzzle, pub readonly moves: List<Move> }
   claim @moves.all(move => move.is_within(@puzzle.start.side))
 
-pub fn Game.new(puzzle: Puzzle) -> Game { Game { puzzle, moves: [] } }
+  // A game never uses more paddles than it was given, of any one size or in all.
+  claim every size: Int {
+    paddle_count(@moves, size) <= paddle_count(@puzzle.solution, size)
+  }
+  claim stroke_count(@moves) <= stroke_count(@puzzle.solution)
+
+pub fn Game.new(puzzle: Puzzle) -> Game {
+  claim identical(result.puzzle, puzzle) and result.moves.is_empty()
+
+  Game { puzzle, moves: [] }
+}
 
 pub fn Game.side(self) -> Size { @puzzle.start.side }
 
-pub fn Game.strokes_left(self) -> Int { @puzzle.paddles().size - stroke_sizes(@moves).size }
+pub fn Game.strokes_left(self) -> Int {
+  claim result == stroke_count(@puzzle.solution) - stroke_count(@moves)
+
+  @puzzle.paddles().size - stroke_sizes(@moves).size
+}
 
 pub fn Game.paddles_left(self, size: Int) -> Int {
+  claim result == paddle_count(@puzzle.solution, size) - paddle_count(@moves, size)
+
   @puzzle.paddles().count(it => it == size) - stroke_sizes(@moves).count(it => it == size)
 }
 
 pub fn Game.sizes_left(self) -> List<Int> {
-  @puzzle.paddle_sizes().filter(size => @paddles_left(size) > 0)
+  claim every size: Int {
+    result.has(size) == (paddle_count(@moves, size) < paddle_count(@puzzle.solution, size))
+  }
+
+  // While a stroke is left, there's a paddle to make it with, and not after.
+  claim result.is_empty() == (stroke_count(@moves) == stroke_count(@puzzle.solution))
+
+  sizes = @puzzle.paddle_sizes().filter(size => @paddles_left(size) > 0)
+  proof brief.paddles_add_up(@moves, @puzzle.solution)
+  prove if sizes.is_empty() { stroke_count(@puzzle.solution) <= stroke_count(@moves) } by {
+    brief.paddles_add_up(@puzzle.solution, @moves)
+  }
+
+  sizes
 }
 
 // After the last stroke there's nothing left to choose, so the water settles by itself.
@@ -85,6 +115,15 @@ pub fn Game.play(edit self, move: Move) -> Bool {
   true
 }
 
-pub fn Game.undo(edit self) { _ = @moves.pop() }
+pub fn Game.undo(edit self) {
+  claim identical(@puzzle, old @puzzle)
+  claim @moves == (old @moves)[..max(old @moves.size - 1, 0)]
 
-pub fn Game.restart(edit self) { @moves.clear() }
+  _ = @moves.pop()
+}
+
+pub fn Game.restart(edit self) {
+  claim identical(@puzzle, old @puzzle) and @moves.is_empty()
+
+  @moves.clear()
+}

@@ -1,4 +1,5 @@
 // A jumbled pond, the picture that's wanted, and one way to get there.
+import ./brief
 import ./picture { Picture }
 import ./pond { Pond }
 import ./water { Move, Water }
@@ -27,8 +28,21 @@ pub fn Puzzle.new(target: Picture, solution: [Move]) -> Puzzle {
 pub fn Puzzle.paddles(self) -> List<Int> { stroke_sizes(@solution) }
 
 // Each of those sizes once, from the smallest.
-pub fn Puzzle.paddle_sizes(self) -> List<Int> { Set.of(@paddles()).keys().sorted() }
+pub fn Puzzle.paddle_sizes(self) -> List<Int> {
+  claim every size: Int {
+    result.has(size) == (brief.paddle_count(@solution, size) > 0)
+  }
+
+  claim every i in 1..result.size { result[i - 1] < result[i] }
+
+  Set.of(@paddles()).keys().sorted()
+}
 
 pub fn stroke_sizes(moves: [Move]) -> List<Int> {
+  claim result.size == brief.stroke_count(moves)
+  claim every size: Int {
+    result.count(it => it == size) == brief.paddle_count(moves, size)
+  }
+
   moves.filter_map(move => if move is :stroke(stroke) { some(stroke.size) } else { none })
 }

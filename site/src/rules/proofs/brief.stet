@@ -85,3 +85,34 @@ proof fn drifting_narrows(last: [Whirlpool]) {
   prove every eddy in waiting_after(last) { eddy.size < widest(last) }
   prove every eddy in next_turns(last, :drift) { eddy.size < widest(last) }
 }
+
+// If no size of paddle is overused, then the strokes run out just when every size does.
+pub proof fn paddles_add_up(used: [Move], given: [Move]) {
+  require every size: Int { paddle_count(used, size) <= paddle_count(given, size) }
+  claim stroke_count(used) <= stroke_count(given)
+  claim if stroke_count(used) == stroke_count(given) {
+    every size: Int { paddle_count(used, size) == paddle_count(given, size) }
+  }
+
+  if used.last() is some(latest) {
+    earlier = used[..used.size - 1]
+    if latest is :stroke(stroke) {
+      at = given.find_where(move => move is :stroke(other) and other.size == stroke.size) else 0
+      prove paddle_count(used, stroke.size) > 0
+      prove given[at] is :stroke(other) and other.size == stroke.size
+      prove every size: Int {
+        paddle_count(given.without(at), size)
+          == paddle_count(given, size) - if size == stroke.size { 1 } else { 0 }
+      }
+
+      prove every size: Int {
+        paddle_count(earlier, size)
+          == paddle_count(used, size) - if size == stroke.size { 1 } else { 0 }
+      }
+
+      paddles_add_up(earlier, given.without(at))
+    } else {
+      paddles_add_up(earlier, given)
+    }
+  }
+}
