@@ -1,6 +1,8 @@
 // Which whirlpools turn in a whole game, and in what order, written out from the brief. None of
 // this is built or run. The claims on the water, puzzles and games say that the code agrees with
 // it, so it must never call that code.
+import ./picture { Picture }
+import ./pond { Leaf, Pond, destination }
 import ./water { Move }
 import ./whirlpool { Whirlpool }
 
@@ -113,4 +115,16 @@ pub spec fn stroke_count(moves: [Move]) -> Int { moves.count(move => move != :dr
 // How many of `moves` use a paddle of this size.
 pub spec fn paddle_count(moves: [Move], size: Int) -> Int {
   moves.count(move => move is :stroke(stroke) and stroke.size == size)
+}
+
+// Each leaf of `start`, with its color, where `turns` leave it.
+pub spec fn carried(start: Pond, turns: [Whirlpool]) -> [Leaf] {
+  start.leaves.map(leaf => Leaf { color: leaf.color, cell: destination(turns, leaf.cell) })
+}
+
+pub spec fn make_picture(leaves: [Leaf], picture: Picture) -> Bool {
+  every leaf in leaves {
+    leaf.cell.is_within(picture.rows.size)
+      and picture.rows[leaf.cell.row][leaf.cell.column] == leaf.color
+  }
 }

@@ -2,7 +2,8 @@
 import ./brief { paddle_count, stroke_count }
 import ./pond { Pond }
 import ./puzzle { Puzzle, stroke_sizes }
-import ./water { Move, Water }
+import ./water { Move, Water, all_turns }
+import ./whirlpool { Whirlpool }
 
 pub type Verdict =
   // There are eddies left, so the picture isn't judged yet.
@@ -20,6 +21,25 @@ pub type Game { pub readonly puzzle: Puzzle, pub readonly moves: List<Move> }
     paddle_count(@moves, size) <= paddle_count(@puzzle.solution, size)
   }
   claim stroke_count(@moves) <= stroke_count(@puzzle.solution)
+
+// These say how a game stands by the brief alone, without the code below.
+
+pub spec fn Game.is_out_of_strokes(self) -> Bool {
+  stroke_count(@moves) == stroke_count(@puzzle.solution)
+}
+
+pub spec fn Game.turns_so_far(self) -> [Whirlpool] {
+  if @is_out_of_strokes() { brief.turns_until_calm(@moves) } else { brief.turns_during(@moves) }
+}
+
+pub spec fn Game.eddies_waiting(self) -> [Whirlpool] {
+  if @is_out_of_strokes() { [] } else { brief.waiting_after(brief.turns_on(@moves)) }
+}
+
+pub spec fn Game.is_won(self) -> Bool {
+  @eddies_waiting().is_empty()
+    and brief.make_picture(brief.carried(@puzzle.start, @turns_so_far()), @puzzle.target)
+}
 
 pub fn Game.new(puzzle: Puzzle) -> Game {
   claim identical(result.puzzle, puzzle) and result.moves.is_empty()
@@ -62,16 +82,23 @@ pub fn Game.sizes_left(self) -> List<Int> {
 pub fn Game.water(self) -> Water {
   claim result.side == @side()
   claim if @strokes_left() == 0 { result.is_calm() }
+  claim all_turns(result.beats) == @turns_so_far() and result.eddies == @eddies_waiting()
 
   water = Water(@side(), @moves)
   if @strokes_left() == 0 { water.settled() } else { water }
 }
 
-pub fn Game.pond(self) -> Pond { @puzzle.start.after(@water().turns()) }
+pub fn Game.pond(self) -> Pond {
+  claim result.side == @puzzle.start.side
+  claim result.leaves == brief.carried(@puzzle.start, @turns_so_far())
+
+  @puzzle.start.after(@water().turns())
+}
 
 // Where the leaves would come to rest after `move`, if no other stroke followed.
 pub fn Game.forecast(self, move: Move) -> Pond {
   require move.is_within(@side())
+  claim result.leaves == brief.carried(@puzzle.start, brief.turns_until_calm(@moves + [move]))
 
   @puzzle.start.after(Water(@side(), @moves + [move]).settled().turns())
 }
@@ -79,9 +106,12 @@ pub fn Game.forecast(self, move: Move) -> Pond {
 pub fn Game.verdict(self) -> Verdict {
   // The picture is judged only after the last eddy dies, and then it always is.
   claim (result == :solved) == (@water().eddies.is_empty() and @pond().shows(@puzzle.target))
+  claim (result == :solved) == @is_won()
+  claim (result == :stirring) == not @eddies_waiting().is_empty()
 
   // Nobody is told that they've lost while they still have a stroke, or an eddy could still help.
   claim if result == :missed { @strokes_left() == 0 and @water().eddies.is_empty() }
+  claim (result == :missed) == (@is_out_of_strokes() and not @is_won())
 
   // The puzzle's own moves win it.
   claim if @moves == @puzzle.solution { result == :solved }
@@ -91,9 +121,24 @@ pub fn Game.verdict(self) -> Verdict {
   if @strokes_left() == 0 { :missed } else { :unfinished }
 }
 
-pub fn Game.is_over(self) -> Bool { @verdict() is :solved | :missed }
+pub fn Game.is_over(self) -> Bool {
+  claim result == (@is_won() or @is_out_of_strokes())
+
+  @verdict() is :solved | :missed
+}
 
 pub fn Game.allows(self, move: Move) -> Bool {
+  claim if move == :drift { result == not @eddies_waiting().is_empty() }
+
+  // Until the game is won, any paddle that's left can be used on any square that fits.
+  claim if move is :stroke(stroke) {
+    result
+      == (not @is_won()
+        and stroke.is_within(@puzzle.start.side)
+        and paddle_count(@moves, stroke.size) < paddle_count(@puzzle.solution, stroke.size))
+  }
+
+  proof brief.paddles_add_up(@moves, @puzzle.solution)
   match move {
     :drift => not @water().is_calm()
     :stroke(stroke) =>

@@ -14,6 +14,7 @@ pub type Puzzle {
   claim @start.side == @target.side()
   claim @solution.all(move => move.is_within(@start.side))
   claim @start.after(Water(@start.side, @solution).settled().turns()).shows(@target)
+  claim brief.make_picture(brief.carried(@start, brief.turns_until_calm(@solution)), @target)
 
 // Jumbles the picture by running all that `solution` stirs up backward, eddies and all.
 pub fn Puzzle.new(target: Picture, solution: [Move]) -> Puzzle {
