@@ -1,10 +1,15 @@
 // The numbered ponds, in the order that they teach the game.
+import ../rules/game { plays_through }
 import ./eddies
 import ./level { Level }
 import ./millrace
 import ./ripples
 
 pub const levels: List<Level> = ripples.levels + eddies.levels + millrace.levels
+
+// The build plays every pond, so none is released with a solution that the game would refuse.
+const are_playable: Bool = levels.all(level => plays_through(level.puzzle()))
+claim are_playable
 
 // Ponds are numbered from 1.
 pub data Chapter { key title: Text, first: Int, last: Int }

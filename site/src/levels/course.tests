@@ -7,6 +7,20 @@ test "each pond starts jumbled, and the game takes every move of its solution an
   expect played(level.puzzle(), level.solution).verdict() == :solved
 }
 
+test "each pond's paddles are 3, 4 or 5 cells wide" {
+  paddles = levels[each(0..levels.size)].puzzle().paddles()
+  expect not paddles.is_empty() and paddles.all(size => 3 <= size <= 5)
+}
+
+test "the chapters list each pond once, in order" {
+  var numbers = List<Int>()
+  for chapter in chapters {
+    for number in chapter.first..=chapter.last { numbers.push(number) }
+  }
+
+  expect numbers == List.filled_by(levels.size, index => index + 1)
+}
+
 test "no two ponds have the same name" { expect Set.of(levels.map(level => level.name)).size == 15 }
 
 test "the sailboat's strokes miss with a drift between them, and the tulip's miss without" {

@@ -2,7 +2,7 @@
 // random numbers are used here changes the pond that an old link opens. wild.tests would show that.
 // Draw only by `below`, `float`, `sample` and `shuffle`, which Stet keeps the same in each release.
 import random { Rng }
-import ../rules/game { Game }
+import ../rules/game { Game, is_playable, plays_through }
 import ../rules/picture { Color, Picture }
 import ../rules/puzzle { Puzzle }
 import ../rules/water { Move }
@@ -27,13 +27,16 @@ pub fn Weather.paddles(self) -> List<Int> {
 }
 
 pub fn wild_level(weather: Weather, seed: Seed) -> Level {
+  claim is_playable(result.puzzle())
+
   var rng = random.new(seed)
+  advice = "A new rosette, which {weather.paddles().size} strokes will mend. It may need a drift."
   loop {
     picture = rosette(edit rng, weather.side)
     solution = random_moves(edit rng, weather)
-    if not is_fair(Puzzle(picture, solution)) { continue }
-    advice = "A new rosette, which {weather.paddles().size} strokes will mend. It may need a drift."
-    return Level { name: weather.title, advice, solution, drawing: picture.letters() }
+    level = Level { name: weather.title, advice, solution, drawing: picture.letters() }
+    puzzle = level.puzzle()
+    if is_fair(puzzle) and plays_through(puzzle) { return level }
   }
 }
 

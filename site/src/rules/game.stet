@@ -41,6 +41,23 @@ pub spec fn Game.is_won(self) -> Bool {
     and brief.make_picture(brief.carried(@puzzle.start, @turns_so_far()), @puzzle.target)
 }
 
+// Until the game is won, any paddle that's left can be used on any square that fits.
+pub spec fn Game.is_legal(self, move: Move) -> Bool {
+  match move {
+    :drift => not @eddies_waiting().is_empty()
+    :stroke(stroke) => not @is_won()
+      and stroke.is_within(@puzzle.start.side)
+      and paddle_count(@moves, stroke.size) < paddle_count(@puzzle.solution, stroke.size)
+  }
+}
+
+// A game takes each move of the solution in turn, and is then won.
+pub spec fn is_playable(puzzle: Puzzle) -> Bool {
+  moves = puzzle.solution
+  Game { puzzle, moves }.is_won()
+    and every done in 0..moves.size { Game { puzzle, moves: moves[..done] }.is_legal(moves[done]) }
+}
+
 pub fn Game.new(puzzle: Puzzle) -> Game {
   claim identical(result.puzzle, puzzle) and result.moves.is_empty()
 
@@ -128,17 +145,15 @@ pub fn Game.is_over(self) -> Bool {
 }
 
 pub fn Game.allows(self, move: Move) -> Bool {
-  claim if move == :drift { result == not @eddies_waiting().is_empty() }
+  claim result == @is_legal(move)
 
-  // Until the game is won, any paddle that's left can be used on any square that fits.
-  claim if move is :stroke(stroke) {
-    result
-      == (not @is_won()
-        and stroke.is_within(@puzzle.start.side)
-        and paddle_count(@moves, stroke.size) < paddle_count(@puzzle.solution, stroke.size))
+  // In any puzzle, the solution's next move is refused only if there's no need for it.
+  claim if (@moves + [move]).is_prefix_of(@puzzle.solution) and not result {
+    @is_won() or (move == :drift and @eddies_waiting().is_empty())
   }
 
   proof brief.paddles_add_up(@moves, @puzzle.solution)
+  proof brief.has_paddle_for_next(@moves, move, @puzzle.solution)
   match move {
     :drift => not @water().is_calm()
     :stroke(stroke) =>
@@ -171,4 +186,21 @@ pub fn Game.restart(edit self) {
   claim identical(@puzzle, old @puzzle) and @moves.is_empty()
 
   @moves.clear()
+}
+
+// Not every puzzle passes, since its solution might drift on calm water, or win before its end.
+pub fn plays_through(puzzle: Puzzle) -> Bool {
+  claim result == is_playable(puzzle)
+
+  var game = Game(puzzle)
+  for done, move in puzzle.solution {
+    invariant identical(game.puzzle, puzzle) and game.moves == puzzle.solution[..done]
+    invariant every i in 0..done {
+      Game { puzzle, moves: puzzle.solution[..i] }.is_legal(puzzle.solution[i])
+    }
+
+    if not game.play(move) { return false }
+  }
+
+  game.verdict() == :solved
 }

@@ -63,6 +63,15 @@ test "the forecast is where the leaves come to rest" {
   expect game.forecast(:drift) == played(puzzle(), [first, :drift, :drift]).pond()
 }
 
+test "a solution doesn't play through if it drifts on calm water, or has already won" {
+  expect plays_through(puzzle())
+  expect plays_through(Puzzle(drawing(picture), [first, :drift, :drift, second]))
+  expect not plays_through(Puzzle(drawing(picture), [:drift, first]))
+  expect not plays_through(Puzzle(drawing(picture), [first, :drift, :drift, :drift, second]))
+  expect not plays_through(Puzzle(drawing(picture), [first, second, :drift]))
+  expect not plays_through(Puzzle(drawing("..... ..... ..... ..... ....."), [first]))
+}
+
 // A plain model of the brief, which shares no code with the rules. It keeps a grid of letters, and
 // gives each whirlpool a birth number.
 data ModelWhirlpool { left: Int, top: Int, size: Int, is_clockwise: Bool, born: Int }

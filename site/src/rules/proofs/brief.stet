@@ -116,3 +116,14 @@ pub proof fn paddles_add_up(used: [Move], given: [Move]) {
     }
   }
 }
+
+// A player who has kept to the solution still has the paddle for its next stroke.
+pub proof fn has_paddle_for_next(made: [Move], move: Move, solution: [Move]) {
+  claim if (made + [move]).is_prefix_of(solution) and move is :stroke(stroke) {
+    solution.has(move) and paddle_count(made, stroke.size) < paddle_count(solution, stroke.size)
+  }
+
+  if (made + [move]).is_prefix_of(solution) {
+    prove solution == made + [move] + solution[made.size + 1..]
+  }
+}
