@@ -1,9 +1,11 @@
 import ../levels/course
+import ../levels/wild { Seed, Weather, wild_level }
+import ./game { Verdict }
 import ./helpers { clockwise, counterclockwise, drawing, played }
 import ./puzzle { Puzzle }
 
 type LevelIndex = Int where 0 <= it < 15
-type Offset = Int where 0 <= it <= 4
+type Offset = Int where 0 <= it <= 5
 type Width = Int where 3 <= it <= 5
 
 test "from the start, the hints are the solution" {
@@ -13,30 +15,65 @@ test "from the start, the hints are the solution" {
   }
 }
 
-test "following the hints wins from wherever a player has wandered" (
-  index: LevelIndex,
-  wanderings: List<(Width, Offset, Offset, Spin)?>,
-) {
-  set_time_limit(120s)
-  var game = Game(course.levels[index].puzzle())
+test "from the start of a wild pond, the hints are its solution" (weather: Weather, seed: Seed) {
+  puzzle = wild_level(weather, seed).puzzle()
+  for done, move in puzzle.solution {
+    expect hint_for(played(puzzle, puzzle.solution[..done])) == :play(move)
+  }
+}
+
+// `borrow` makes one of the solution's own moves, perhaps out of turn. Random strokes alone would
+// seldom leave a game that can still be won.
+type Wandering = stroke(Width, Offset, Offset, Spin) | drift | borrow(u8)
+
+fn wandered(puzzle: Puzzle, wanderings: [Wandering]) -> Game {
+  var game = Game(puzzle)
   for wandering in wanderings {
     _ = game.play(match wandering {
-      some((size, left, top, spin)) => :stroke(Whirlpool { left, top, size, spin })
-      none => :drift
+      :stroke(size, left, top, spin) => :stroke(Whirlpool { left, top, size, spin })
+      :drift => :drift
+      :borrow(at) => puzzle.solution[at % puzzle.solution.size]
     })
   }
 
-  for _ in 0..30 {
-    if game.verdict() == :solved { return }
-    if not game.is_over() and hint_for(game) is :play(move) {
-      expect game.play(move)
-    } else {
-      expect not game.moves.is_empty()
-      game.undo()
-    }
+  game
+}
+
+// Undoes moves for as long as the hints say to. From then on, each has to be a move toward the win.
+fn follow_hints(take game: Game) -> Verdict {
+  while game.verdict() != :solved and (game.is_over() or hint_for(game) == :turn_back) {
+    expect not game.moves.is_empty()
+    game.undo()
   }
 
-  panic("the hints went round in circles")
+  while not game.is_over() {
+    :play(move) = hint_for(game) else panic("a hint went back on the one before")
+    expect game.play(move)
+  }
+
+  game.verdict()
+}
+
+test "following the hints wins from wherever a player has wandered" (
+  index: LevelIndex,
+  wanderings: List<Wandering>,
+) {
+  set_time_limit(120s)
+  expect follow_hints(wandered(course.levels[index].puzzle(), wanderings)) == :solved
+}
+
+test "following the hints wins a wild pond too" (
+  weather: Weather,
+  seed: Seed,
+  wanderings: List<Wandering>,
+) {
+  set_time_limit(120s)
+  expect follow_hints(wandered(wild_level(weather, seed).puzzle(), wanderings)) == :solved
+}
+
+test "with one stroke left, a hint reaches every square of the pond, with either spin" {
+  last = Move.stroke(Whirlpool { left: each(0, 2), top: each(0, 2), size: 3, spin: each(Spin.all) })
+  expect every_stroke(Game(Puzzle(drawing("R.... ..... ..... ..... ....."), [last]))).has(last)
 }
 
 test "a player who makes the strokes in another order that works isn't sent back" {
