@@ -2,7 +2,8 @@
 // random numbers are used here changes the pond that an old link opens. wild.tests would show that.
 // Draw only by `below`, `float`, `sample` and `shuffle`, which Stet keeps the same in each release.
 import random { Rng }
-import ../rules/game { Game, is_playable, plays_through }
+import ../rules/brief { is_playable }
+import ../rules/game { Game, plays_through }
 import ../rules/picture { Color, Picture }
 import ../rules/puzzle { Puzzle }
 import ../rules/water { Move }

@@ -3,6 +3,7 @@
 // it, so it must never call that code.
 import ./picture { Picture }
 import ./pond { Leaf, Pond, destination }
+import ./puzzle { Puzzle }
 import ./water { Move }
 import ./whirlpool { Whirlpool }
 
@@ -126,5 +127,45 @@ pub spec fn make_picture(leaves: [Leaf], picture: Picture) -> Bool {
   every leaf in leaves {
     leaf.cell.is_within(picture.rows.size)
       and picture.rows[leaf.cell.row][leaf.cell.column] == leaf.color
+  }
+}
+
+// A puzzle, and the moves that have been made on it.
+pub spec data Standing { puzzle: Puzzle, moves: [Move] }
+
+pub spec fn Standing.is_out_of_strokes(self) -> Bool {
+  stroke_count(@moves) == stroke_count(@puzzle.solution)
+}
+
+// After the last stroke, the water settles by itself.
+pub spec fn Standing.turns_so_far(self) -> [Whirlpool] {
+  if @is_out_of_strokes() { turns_until_calm(@moves) } else { turns_during(@moves) }
+}
+
+pub spec fn Standing.eddies_waiting(self) -> [Whirlpool] {
+  if @is_out_of_strokes() { [] } else { waiting_after(turns_on(@moves)) }
+}
+
+pub spec fn Standing.leaves(self) -> [Leaf] { carried(@puzzle.start, @turns_so_far()) }
+
+pub spec fn Standing.is_won(self) -> Bool {
+  @eddies_waiting().is_empty() and make_picture(@leaves(), @puzzle.target)
+}
+
+// Until the game is won, any paddle that's left can be used on any square that fits.
+pub spec fn Standing.is_legal(self, move: Move) -> Bool {
+  match move {
+    :drift => not @eddies_waiting().is_empty()
+    :stroke(stroke) => not @is_won()
+      and stroke.is_within(@puzzle.start.side)
+      and paddle_count(@moves, stroke.size) < paddle_count(@puzzle.solution, stroke.size)
+  }
+}
+
+// Each move of the solution is legal in its turn, and the game is then won.
+pub spec fn is_playable(puzzle: Puzzle) -> Bool {
+  moves = puzzle.solution
+  Standing { puzzle, moves }.is_won() and every done in 0..moves.size {
+    Standing { puzzle, moves: moves[..done] }.is_legal(moves[done])
   }
 }

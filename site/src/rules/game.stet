@@ -1,9 +1,8 @@
 // One try at a puzzle. Only the moves are kept, and the water and the leaves follow from them.
-import ./brief { paddle_count, stroke_count }
+import ./brief { Standing, is_playable, paddle_count, stroke_count }
 import ./pond { Pond }
 import ./puzzle { Puzzle, stroke_sizes }
 import ./water { Move, Water, all_turns }
-import ./whirlpool { Whirlpool }
 
 pub type Verdict =
   // There are eddies left, so the picture isn't judged yet.
@@ -22,41 +21,8 @@ pub type Game { pub readonly puzzle: Puzzle, pub readonly moves: List<Move> }
   }
   claim stroke_count(@moves) <= stroke_count(@puzzle.solution)
 
-// These say how a game stands by the brief alone, without the code below.
-
-pub spec fn Game.is_out_of_strokes(self) -> Bool {
-  stroke_count(@moves) == stroke_count(@puzzle.solution)
-}
-
-pub spec fn Game.turns_so_far(self) -> [Whirlpool] {
-  if @is_out_of_strokes() { brief.turns_until_calm(@moves) } else { brief.turns_during(@moves) }
-}
-
-pub spec fn Game.eddies_waiting(self) -> [Whirlpool] {
-  if @is_out_of_strokes() { [] } else { brief.waiting_after(brief.turns_on(@moves)) }
-}
-
-pub spec fn Game.is_won(self) -> Bool {
-  @eddies_waiting().is_empty()
-    and brief.make_picture(brief.carried(@puzzle.start, @turns_so_far()), @puzzle.target)
-}
-
-// Until the game is won, any paddle that's left can be used on any square that fits.
-pub spec fn Game.is_legal(self, move: Move) -> Bool {
-  match move {
-    :drift => not @eddies_waiting().is_empty()
-    :stroke(stroke) => not @is_won()
-      and stroke.is_within(@puzzle.start.side)
-      and paddle_count(@moves, stroke.size) < paddle_count(@puzzle.solution, stroke.size)
-  }
-}
-
-// A game takes each move of the solution in turn, and is then won.
-pub spec fn is_playable(puzzle: Puzzle) -> Bool {
-  moves = puzzle.solution
-  Game { puzzle, moves }.is_won()
-    and every done in 0..moves.size { Game { puzzle, moves: moves[..done] }.is_legal(moves[done]) }
-}
+// How the game stands by the brief alone, without the code below.
+pub spec fn Game.standing(self) -> Standing { Standing { puzzle: @puzzle, moves: @moves } }
 
 pub fn Game.new(puzzle: Puzzle) -> Game {
   claim identical(result.puzzle, puzzle) and result.moves.is_empty()
@@ -99,7 +65,8 @@ pub fn Game.sizes_left(self) -> List<Int> {
 pub fn Game.water(self) -> Water {
   claim result.side == @side()
   claim if @strokes_left() == 0 { result.is_calm() }
-  claim all_turns(result.beats) == @turns_so_far() and result.eddies == @eddies_waiting()
+  claim all_turns(result.beats) == @standing().turns_so_far()
+    and result.eddies == @standing().eddies_waiting()
 
   water = Water(@side(), @moves)
   if @strokes_left() == 0 { water.settled() } else { water }
@@ -107,7 +74,7 @@ pub fn Game.water(self) -> Water {
 
 pub fn Game.pond(self) -> Pond {
   claim result.side == @puzzle.start.side
-  claim result.leaves == brief.carried(@puzzle.start, @turns_so_far())
+  claim result.leaves == @standing().leaves()
 
   @puzzle.start.after(@water().turns())
 }
@@ -123,12 +90,12 @@ pub fn Game.forecast(self, move: Move) -> Pond {
 pub fn Game.verdict(self) -> Verdict {
   // The picture is judged only after the last eddy dies, and then it always is.
   claim (result == :solved) == (@water().eddies.is_empty() and @pond().shows(@puzzle.target))
-  claim (result == :solved) == @is_won()
-  claim (result == :stirring) == not @eddies_waiting().is_empty()
+  claim (result == :solved) == @standing().is_won()
+  claim (result == :stirring) == not @standing().eddies_waiting().is_empty()
 
   // Nobody is told that they've lost while they still have a stroke, or an eddy could still help.
   claim if result == :missed { @strokes_left() == 0 and @water().eddies.is_empty() }
-  claim (result == :missed) == (@is_out_of_strokes() and not @is_won())
+  claim (result == :missed) == (@standing().is_out_of_strokes() and not @standing().is_won())
 
   // The puzzle's own moves win it.
   claim if @moves == @puzzle.solution { result == :solved }
@@ -139,17 +106,17 @@ pub fn Game.verdict(self) -> Verdict {
 }
 
 pub fn Game.is_over(self) -> Bool {
-  claim result == (@is_won() or @is_out_of_strokes())
+  claim result == (@standing().is_won() or @standing().is_out_of_strokes())
 
   @verdict() is :solved | :missed
 }
 
 pub fn Game.allows(self, move: Move) -> Bool {
-  claim result == @is_legal(move)
+  claim result == @standing().is_legal(move)
 
   // In any puzzle, the solution's next move is refused only if there's no need for it.
   claim if (@moves + [move]).is_prefix_of(@puzzle.solution) and not result {
-    @is_won() or (move == :drift and @eddies_waiting().is_empty())
+    @standing().is_won() or (move == :drift and @standing().eddies_waiting().is_empty())
   }
 
   proof brief.paddles_add_up(@moves, @puzzle.solution)
@@ -196,7 +163,7 @@ pub fn plays_through(puzzle: Puzzle) -> Bool {
   for done, move in puzzle.solution {
     invariant identical(game.puzzle, puzzle) and game.moves == puzzle.solution[..done]
     invariant every i in 0..done {
-      Game { puzzle, moves: puzzle.solution[..i] }.is_legal(puzzle.solution[i])
+      Standing { puzzle, moves: puzzle.solution[..i] }.is_legal(puzzle.solution[i])
     }
 
     if not game.play(move) { return false }
