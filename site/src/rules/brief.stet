@@ -162,10 +162,21 @@ pub spec fn Standing.is_legal(self, move: Move) -> Bool {
   }
 }
 
+// Whether `line` could be played from here, and would win.
+pub spec fn Standing.is_won_by(self, line: [Move]) -> Bool {
+  move = line.first() else return @is_won()
+  @is_legal(move) and Standing { puzzle: @puzzle, moves: @moves + [move] }.is_won_by(line[1..])
+}
+
 // Each move of the solution is legal in its turn, and the game is then won.
 pub spec fn is_playable(puzzle: Puzzle) -> Bool {
   moves = puzzle.solution
   Standing { puzzle, moves }.is_won() and every done in 0..moves.size {
     Standing { puzzle, moves: moves[..done] }.is_legal(moves[done])
   }
+}
+
+// The player has kept to a playable solution, and hasn't yet won.
+pub spec fn Standing.is_on_course(self) -> Bool {
+  is_playable(@puzzle) and @moves.is_prefix_of(@puzzle.solution) and not @is_won()
 }

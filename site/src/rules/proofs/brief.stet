@@ -127,3 +127,27 @@ pub proof fn has_paddle_for_next(made: [Move], move: Move, solution: [Move]) {
     prove solution == made + [move] + solution[made.size + 1..]
   }
 }
+
+pub proof fn course_goes_on(standing: Standing) {
+  spec (moves, solution) = (standing.moves, standing.puzzle.solution)
+  claim if standing.is_on_course() {
+    moves.size < solution.size
+      and standing.is_legal(solution[moves.size])
+      and not standing.is_out_of_strokes()
+  }
+
+  if standing.is_on_course() {
+    prove moves == solution[..moves.size]
+    prove moves.size < solution.size
+    prove standing.is_legal(solution[moves.size])
+    prove solution == moves + [solution[moves.size]] + solution[moves.size + 1..]
+  }
+}
+
+pub proof fn line_extends(standing: Standing, move: Move, rest: [Move]) {
+  require standing.is_legal(move)
+  claim standing.is_won_by([move] + rest)
+    == Standing { puzzle: standing.puzzle, moves: standing.moves + [move] }.is_won_by(rest)
+
+  prove ([move] + rest)[1..] == rest
+}
