@@ -2,14 +2,19 @@ import icons { Icon }
 import widgets/toasts
 import ./play/keys
 import ./play/preferences
+import ./play/progress
 import ./play/session
 import ./play/travel
+import ./rules/game { Game }
 import ./views/controls { PaddlePicker, SpinPicker, Tools }
 import ./views/help { Help }
 import ./views/pictures { Pictures }
 import ./views/pond_canvas { PondCanvas }
 import ./views/pond_list { PondList }
 import ./views/status { Status }
+
+// Whatever the handler, a pond is saved as solved only when it has just judged a game to be won.
+claim before progress.record_solved(_) { Game.verdict returned :solved }
 
 type Overlay = ponds | help
 

@@ -39,6 +39,18 @@ pub live aimed: Whirlpool? = if @paddle.grip == :lifted or @is_over {
   some(@paddle.stroke(@game.side()))
 }
 
+// The leaves that have come to rest on the screen are those that the game judges.
+tested claim if @is_at_rest {
+  @motion.pond == @game.pond() and @motion.waiting() == @water.eddies
+}
+
+// The game is on the pond that's named, and the paddle in hand is one that can still be used.
+tested claim @game.puzzle == @level.puzzle()
+tested claim @is_over or @sizes_left.has(@paddle.size)
+
+// A hint is never left over from an earlier move.
+tested claim if @hint is some(:play(move)) { @game.allows(move) }
+
 pub fn open(place: Place) {
   @place = place
   @game = Game(@level.puzzle())
