@@ -34,6 +34,16 @@ pub fn let_water_rest(tab: BrowserTab) {
   expect becomes_true(30s, () => tab.attribute(css("#pond"), "aria-busy") != "true")
 }
 
+// Makes each move that's hinted at, until the game is over.
+pub fn follow_hints(tab: BrowserTab) {
+  while tab.is_enabled("Hint") {
+    tab.click("Hint")
+    tab.click(if status(tab).contains("drift") { "Drift" } else { "Stroke" })
+  }
+
+  let_water_rest(tab)
+}
+
 pub fn status(tab: BrowserTab) -> Text { tab.texts(css(".standing p")).join("") }
 
 // Whether the canvas has a line of this color at a point, which is given in cells.

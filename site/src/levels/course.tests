@@ -23,6 +23,15 @@ test "the chapters list each pond once, in order" {
 
 test "no two ponds have the same name" { expect Set.of(levels.map(level => level.name)).size == 15 }
 
+// Progress is saved by name, so a pond that's renamed would go back to being unsolved.
+test "every name that a player may have saved is still a pond's" {
+  saved = [
+    "Heart", "Daisy", "Toadstool", "Sailboat", "Tulip", "Goldfish", "Duckling", "Butterfly", "Fox",
+    "The Mill", "Rainbow", "Owl", "Snail", "Crown", "Waterwheel",
+  ]
+  for name in saved { expect levels.any(level => level.name == name) }
+}
+
 test "the sailboat's strokes miss with a drift between them, and the tulip's miss without" {
   (sailboat, tulip) = (levels[3], levels[4])
   slow = [sailboat.solution[0], :drift, sailboat.solution[1]]

@@ -1,5 +1,5 @@
 import test_tabs { css }
-import ../helpers { let_water_rest, open_pond, status }
+import ../helpers { let_water_rest, open_pond, status, stroke_at }
 
 with test_tabs
 
@@ -53,4 +53,21 @@ test "the help shows the rules, and keys that are pressed in it don't reach the 
   tab.press("s")
   tab.press("escape")
   expect tab.count(css("dialog")) == 0 and tab.attribute("Clockwise", "aria-pressed") == "true"
+}
+
+test "each arrow moves the square by one cell, and stops at the bank" {
+  tab = open_pond()
+  for key in ["down", "left"] { tab.press(key) }
+  expect tab.texts(css("#aim")) == ["3 by 3, clockwise, from column 2 and row 4"]
+  for key in ["down", "down", "down", "up", "right"] { tab.press(key) }
+  expect tab.texts(css("#aim")) == ["3 by 3, clockwise, from column 3 and row 4"]
+}
+
+test "once a game is over, the keys for a hint, a drift and a paddle do nothing" {
+  tab = open_pond()
+  stroke_at(tab, 3, 0, 0)
+  for key in ["h", "d", "p", "left", "enter"] { tab.press(key) }
+  expect status(tab) == "The water is still, with 8 leaves out of place."
+  tab.press("z")
+  expect tab.is_disabled("Undo")
 }

@@ -1,5 +1,5 @@
 import test_tabs { css }
-import ../helpers { open_pond, painted_leaves, tiles }
+import ../helpers { follow_hints, open_pond, painted_leaves, status, tiles }
 
 with test_tabs
 
@@ -24,4 +24,26 @@ test "a link with a huge seed opens the pond that it always has" {
   expect tab.address() == "/?pond={code}"
   expect tiles(tab, "#target", side) == target
   expect painted_leaves(tab, side) == start
+}
+
+test "the hints win a wild pond, which isn't saved, and leads to new ones in the same weather" {
+  tab = open_pond("/?pond=storm-9223372036854775807")
+  tab.set_reduced_motion(true)
+  follow_hints(tab)
+  expect status(tab) == "The water is still, and the picture is whole."
+  expect tab.stored(:local, "eddies-progress") is none
+  tab.click("Next pond")
+  second = tab.address()
+  expect second.starts_with("/?pond=storm-") and tab.is_disabled("Undo")
+  tab.click("Ponds")
+  tab.click("Storm 4 strokes")
+  expect tab.address().starts_with("/?pond=storm-") and tab.address() != second
+}
+
+test "the last pond leads round to the first that's unsolved" {
+  tab = open_pond("/?pond=15")
+  tab.set_reduced_motion(true)
+  follow_hints(tab)
+  tab.click("Next pond")
+  expect tab.address() == "/?pond=1"
 }

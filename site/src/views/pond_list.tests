@@ -1,5 +1,5 @@
 import test_tabs { css, wait }
-import ../helpers { let_water_rest, open_pond, painted_leaves, status, stroke_at, tiles }
+import ../helpers { follow_hints, open_pond, painted_leaves, status, stroke_at, tiles }
 
 with test_tabs
 
@@ -76,12 +76,7 @@ test "solving every pond leads to wild water" {
   tab.set_reduced_motion(true)
   for number in 1..=15 {
     expect tab.is_visible("Pond {number} of 15")
-    while tab.is_enabled("Hint") {
-      tab.click("Hint")
-      tab.click(if status(tab).contains("drift") { "Drift" } else { "Stroke" })
-    }
-
-    let_water_rest(tab)
+    follow_hints(tab)
     if number == 15 {
       expect status(tab).ends_with("every picture is whole. Wild water lies ahead.")
     }

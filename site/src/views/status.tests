@@ -39,3 +39,34 @@ test "after a bad stroke the hint says to undo, and goes once that's done" {
   let_water_rest(tab)
   expect status(tab) == "Calm water, with 12 leaves out of place."
 }
+
+test "a hint goes when the game is restarted, and when another pond is opened" {
+  tab = open_pond("/?pond=4")
+  stroke_at(tab, 3, 4, 4)
+  tab.click("Hint")
+  tab.click("Restart")
+  let_water_rest(tab)
+  expect status(tab) == "Calm water, with 12 leaves out of place."
+  tab.click("Hint")
+  tab.click("Ponds")
+  tab.click("1. Heart")
+  expect status(tab) == "Calm water, with 4 leaves out of place."
+}
+
+test "late in a game, drifting is free for as long as an eddy is left" {
+  tab = open_pond("/?pond=15")
+  tab.set_reduced_motion(true)
+  for size in [3, 4, 5] {
+    tab.click("{size} by {size} paddle, {if size == 3 { 2 } else { 1 }} left")
+    stroke_at(tab, size, 0, 0, side: 8)
+  }
+
+  // The 5 has shed two 4s, and the 4's two 3s have shed four 2s.
+  for waiting in [6, 4, 8] {
+    expect status(tab) == "{waiting} eddies will turn on your next move."
+    tab.click("Drift")
+    let_water_rest(tab)
+  }
+
+  expect tab.is_disabled("Drift") and tab.is_enabled("3 by 3 paddle, 1 left")
+}
