@@ -1,6 +1,6 @@
-// Which whirlpools turn in a whole game, and in what order, written out from the brief. None of
-// this is built or run. The claims on the water, puzzles and games say that the code agrees with
-// it, so it must never call that code.
+// The rules of a whole game, written out from the brief. None of this is built or run. The claims
+// on the water, puzzles, games and hints say that the code agrees with it, so it must never call
+// that code. It borrows only where one turn carries a leaf and what fits in the pond.
 import ./picture { Picture }
 import ./pond { Leaf, Pond, destination }
 import ./puzzle { Puzzle }

@@ -162,9 +162,6 @@ pub fn plays_through(puzzle: Puzzle) -> Bool {
   var game = Game(puzzle)
   for done, move in puzzle.solution {
     invariant identical(game.puzzle, puzzle) and game.moves == puzzle.solution[..done]
-    invariant every i in 0..done {
-      Standing { puzzle, moves: puzzle.solution[..i] }.is_legal(puzzle.solution[i])
-    }
 
     if not game.play(move) { return false }
   }

@@ -41,10 +41,7 @@ fn winning_line(game: Game, others: [Move]) -> List<Move>? {
     proof brief.course_goes_on(next.standing())
     proof brief.line_extends(game.standing(), move, [])
     if next.verdict() == :solved { return [move] }
-    if not next.is_over() and winning_line(next, others) is some(rest) {
-      proof brief.line_extends(game.standing(), move, rest)
-      return [move] + rest
-    }
+    if not next.is_over() and winning_line(next, others) is some(rest) { return [move] + rest }
   }
 
   none

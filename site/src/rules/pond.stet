@@ -50,7 +50,6 @@ pub fn Pond.picture(self) -> Picture {
 
   var rows = List.filled(@side, List.filled(@side, Color.green))
   for done, leaf in @leaves {
-    invariant rows.size == @side and every row in rows { row.size == @side }
     invariant every i in 0..done {
       rows[@leaves[i].cell.row][@leaves[i].cell.column] == @leaves[i].color
     }

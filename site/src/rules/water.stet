@@ -76,7 +76,6 @@ pub fn Water.new(side: Size, moves: [Move]) -> Water {
     invariant water.side == side and water.beats.size == done
     invariant every i in 0..done { water.beats[i].turns == brief.turns_on(moves[..i + 1]) }
     invariant all_turns(water.beats) == brief.turns_during(moves[..done])
-    invariant last_turns(water.beats) == brief.turns_on(moves[..done])
 
     water.advance(move)
   }

@@ -1,5 +1,6 @@
 part of brief
 
+// The order in which eddies are shed is their order of age.
 proof fn shed_in_order_of_age(turns: [Whirlpool]) {
   claim shed_by(turns).map(aged => aged.whirlpool) == waiting_after(turns)
   claim every aged in shed_by(turns) { aged.born < turns.size }
@@ -10,6 +11,7 @@ proof fn shed_in_order_of_age(turns: [Whirlpool]) {
   if turns.size > 0 { shed_in_order_of_age(turns[..turns.size - 1]) }
 }
 
+// Ranking by the rule is one sort by size that keeps ties, and a list has only one such order.
 proof fn stable_sort_is_by_age(all: [Aged], turns: [Whirlpool]) {
   require every j in 0..all.size {
     every i in 0..j { is_older(all[i], all[j]) }
@@ -25,9 +27,10 @@ proof fn stable_sort_is_by_age(all: [Aged], turns: [Whirlpool]) {
   by_rule = ranked(all)
   plain = all.map(aged => aged.whirlpool)
   acting = by_rule.map(aged => aged.whirlpool)
+
+  // Where each came from. No two have the same age, so each is found in just one place.
   sources = by_rule.map(aged => all.find(aged) else 0)
   prove every i in 0..all.size { all.find(all[i]) == i }
-  prove every aged in by_rule { all.has(aged) }
   prove every i in 0..all.size { 0 <= sources[i] < all.size and all[sources[i]] == by_rule[i] }
   prove is_permutation(sources, range_list(0, all.size)) by {
     permutation_map(by_rule, all, aged => all.find(aged) else 0)
@@ -35,17 +38,6 @@ proof fn stable_sort_is_by_age(all: [Aged], turns: [Whirlpool]) {
   }
 
   prove is_gathered(acting, plain, sources)
-  prove every j in 0..all.size {
-    every i in 0..j { by_rule[i] != by_rule[j] }
-  }
-
-  prove every j in 0..all.size {
-    every i in 0..j { acting[i].size >= acting[j].size }
-  }
-
-  prove every j in 0..all.size {
-    every i in 0..j { acting[i].size > acting[j].size or sources[i] < sources[j] }
-  }
 
   keeps_ties_by_indexes(acting, plain, sources, (a, b) => a.size > b.size)
   stable_sorts_agree(turns, acting, plain, (a, b) => a.size > b.size)
@@ -76,6 +68,7 @@ spec fn widest(turns: [Whirlpool]) -> Int {
   max(widest(turns[..turns.size - 1]), last.size)
 }
 
+// This is why an aftermath comes to an end.
 proof fn drifting_narrows(last: [Whirlpool]) {
   require not waiting_after(last).is_empty()
   claim widest(next_turns(last, :drift)) < widest(last)
@@ -83,7 +76,6 @@ proof fn drifting_narrows(last: [Whirlpool]) {
   shed_in_order_of_age(last)
   permutation_map(ranked(shed_by(last)), shed_by(last), aged => aged.whirlpool)
   prove every eddy in waiting_after(last) { eddy.size < widest(last) }
-  prove every eddy in next_turns(last, :drift) { eddy.size < widest(last) }
 }
 
 // If no size of paddle is overused, then the strokes run out just when every size does.
@@ -97,18 +89,10 @@ pub proof fn paddles_add_up(used: [Move], given: [Move]) {
   if used.last() is some(latest) {
     earlier = used[..used.size - 1]
     if latest is :stroke(stroke) {
+      // Take one paddle of this size from each side.
       at = given.find_where(move => move is :stroke(other) and other.size == stroke.size) else 0
       prove paddle_count(used, stroke.size) > 0
       prove given[at] is :stroke(other) and other.size == stroke.size
-      prove every size: Int {
-        paddle_count(given.without(at), size)
-          == paddle_count(given, size) - if size == stroke.size { 1 } else { 0 }
-      }
-
-      prove every size: Int {
-        paddle_count(earlier, size)
-          == paddle_count(used, size) - if size == stroke.size { 1 } else { 0 }
-      }
 
       paddles_add_up(earlier, given.without(at))
     } else {
@@ -122,12 +106,9 @@ pub proof fn has_paddle_for_next(made: [Move], move: Move, solution: [Move]) {
   claim if (made + [move]).is_prefix_of(solution) and move is :stroke(stroke) {
     solution.has(move) and paddle_count(made, stroke.size) < paddle_count(solution, stroke.size)
   }
-
-  if (made + [move]).is_prefix_of(solution) {
-    prove solution == made + [move] + solution[made.size + 1..]
-  }
 }
 
+// A player who is on course has a next move in the solution, and may make it.
 pub proof fn course_goes_on(standing: Standing) {
   spec (moves, solution) = (standing.moves, standing.puzzle.solution)
   claim if standing.is_on_course() {
@@ -135,19 +116,11 @@ pub proof fn course_goes_on(standing: Standing) {
       and standing.is_legal(solution[moves.size])
       and not standing.is_out_of_strokes()
   }
-
-  if standing.is_on_course() {
-    prove moves == solution[..moves.size]
-    prove moves.size < solution.size
-    prove standing.is_legal(solution[moves.size])
-    prove solution == moves + [solution[moves.size]] + solution[moves.size + 1..]
-  }
 }
 
+// A legal move, and then a winning line, make a winning line.
 pub proof fn line_extends(standing: Standing, move: Move, rest: [Move]) {
   require standing.is_legal(move)
   claim standing.is_won_by([move] + rest)
     == Standing { puzzle: standing.puzzle, moves: standing.moves + [move] }.is_won_by(rest)
-
-  prove ([move] + rest)[1..] == rest
 }
