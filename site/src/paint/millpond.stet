@@ -10,7 +10,7 @@ const stones_per_side = 15
 // grid's top left corner.
 pub fn begin_frame(pen: CanvasRenderingContext2D, side: Int) {
   pixels = (F64(pen.canvas.client_width) * window.device_pixel_ratio).to_int_clamped(1, 2000)
-  if pen.canvas.width != pixels {
+  if pen.canvas.width != pixels or pen.canvas.height != pixels {
     pen.canvas.width = pixels
     pen.canvas.height = pixels
   }
