@@ -1,6 +1,6 @@
 // The paddle in the player's hand: its size, its spin and where it's held.
 import ../rules/whirlpool { Spin, Whirlpool }
-import ./layout { Point, middle_of, stroke_near }
+import ./layout { Point, middle_of, point_at, stroke_near }
 
 pub type Grip =
   // It's off the water.
@@ -18,6 +18,18 @@ pub data Paddle {
 }
 
 pub fn Paddle.stroke(self, side: Int) -> Whirlpool { stroke_near(@point, @size, @spin, side) }
+
+// A finger or a pen only aims, and the Stroke button makes its stroke.
+pub fn only_aims(event: PointerEvent) -> Bool { event.touch or event.pen }
+
+// Takes the paddle to where the pond's canvas is pressed.
+pub fn Paddle.press(edit self, event: PointerEvent, side: Int) {
+  @point = point_at(event.x, event.y, event.width, side)
+  @grip = if only_aims(event) { :placed } else { :hovering }
+}
+
+// Keeps the paddle with a pointer that moves over the canvas.
+pub fn Paddle.follow(edit self, event: PointerEvent, side: Int) { @press(event, side) }
 
 // Starts from the square's own middle, so that a press into the bank isn't owed back later.
 pub fn Paddle.nudge(edit self, across: F64, down: F64, side: Int) {

@@ -4,9 +4,9 @@ import ../rules/game { Game, Verdict }
 import ../rules/hint { Hint, hint_for }
 import ../rules/water { Move }
 import ../rules/whirlpool { Spin, Whirlpool }
-import ./layout { Point, middle_of }
+import ./layout { middle_of }
 import ./motion { Motion }
-import ./paddle { Grip, Paddle }
+import ./paddle { Paddle }
 import ./progress
 import ./sound
 
@@ -74,7 +74,9 @@ pub fn let_time_pass(seconds: F64) {
   @seconds_since_win = if @verdict == :solved { @seconds_since_win + seconds } else { 0.0 }
 }
 
-pub fn hold_paddle(point: Point, grip: Grip) { @paddle = Paddle { ..@paddle, point, grip } }
+pub fn press_pond(event: PointerEvent) { @paddle.press(event, @game.side()) }
+
+pub fn follow_pointer(event: PointerEvent) { @paddle.follow(event, @game.side()) }
 
 pub fn lift_paddle() { @paddle.grip = :lifted }
 

@@ -1,6 +1,6 @@
 import browser
 import ../paint/scene { Scene }
-import ../play/layout { point_at }
+import ../play/paddle { only_aims }
 import ../play/session
 import ../play/travel
 
@@ -38,10 +38,9 @@ pub view PondCanvas() {
   // A finger can't hover to see what a stroke would do, so its taps only aim.
   var is_by_touch = false
 
-  fn aim(event: PointerEvent) {
-    @is_by_touch = event.touch or event.pen
-    point = point_at(event.x, event.y, event.width, session.game.side())
-    session.hold_paddle(point, if @is_by_touch { :placed } else { :hovering })
+  fn press(event: PointerEvent) {
+    @is_by_touch = only_aims(event)
+    session.press_pond(event)
   }
 
   // The second half of a double click isn't a stroke, and nor is a press that's dragged away.
@@ -66,8 +65,8 @@ pub view PondCanvas() {
     tabindex="0"
     class.playable={not session.is_over}
     on.mount={await animate(element)}
-    on.pointerdown={aim(event)}
-    on.pointermove={aim(event)}
+    on.pointerdown={press(event)}
+    on.pointermove={session.follow_pointer(event)}
     on.pointerleave={if session.paddle.grip == :hovering { session.lift_paddle() }}
     on.click={click(event)}
     on.contextmenu.prevent={if not @is_by_touch { session.flip_spin() }}
