@@ -14,3 +14,33 @@ test "a pen's aim stays where it tapped, as it passes over the pond to the Strok
   paddle.follow(PointerEvent { ..over_square(4, 4), pen: true, pressure: 0.0 }, 7)
   expect aimed_square(paddle) == (1, 3) and paddle.grip == :placed
 }
+
+type Offset = Int where 0 <= it <= 4
+type Gesture = finger_tap | finger_drag | pen_tap | pen_drag | pen_in_air | mouse_move | mouse_press
+
+test "the paddle is under the mouse, or else waits on the square that was last touched" (
+  gestures: List<(Gesture, Offset, Offset)>,
+) {
+  var paddle = Paddle { size: 3 }, expected = (aimed_square(paddle), Grip.lifted)
+  for (gesture, left, top) in gestures {
+    event = over_square(left, top)
+    match gesture {
+      // Some screens report no pressure for a finger, and a pen's may be 0 as it lands.
+      :finger_tap => paddle.press(PointerEvent { ..event, touch: true }, 7)
+      :finger_drag => paddle.follow(PointerEvent { ..event, touch: true }, 7)
+      :pen_tap => paddle.press(PointerEvent { ..event, pen: true }, 7)
+      :pen_drag => paddle.follow(PointerEvent { ..event, pen: true, pressure: 0.01 }, 7)
+      :pen_in_air => paddle.follow(PointerEvent { ..event, pen: true }, 7)
+      :mouse_move => paddle.follow(event, 7)
+      :mouse_press => paddle.press(PointerEvent { ..event, pressure: 0.5 }, 7)
+    }
+
+    match gesture {
+      :finger_tap | :finger_drag | :pen_tap | :pen_drag => expected = ((left, top), :placed)
+      :mouse_move | :mouse_press => expected = ((left, top), :hovering)
+      :pen_in_air => {}
+    }
+
+    expect (aimed_square(paddle), paddle.grip) == expected
+  }
+}
