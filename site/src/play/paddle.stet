@@ -28,8 +28,12 @@ pub fn Paddle.press(edit self, event: PointerEvent, side: Int) {
   @grip = if only_aims(event) { :placed } else { :hovering }
 }
 
-// Keeps the paddle with a pointer that moves over the canvas.
-pub fn Paddle.follow(edit self, event: PointerEvent, side: Int) { @press(event, side) }
+// Keeps the paddle with a pointer that moves over the canvas. A pen that's in the air doesn't
+// count, since it has to cross the pond to get to the Stroke button.
+pub fn Paddle.follow(edit self, event: PointerEvent, side: Int) {
+  is_pen_in_air = event.pen and event.pressure == 0.0
+  if not is_pen_in_air { @press(event, side) }
+}
 
 // Starts from the square's own middle, so that a press into the bank isn't owed back later.
 pub fn Paddle.nudge(edit self, across: F64, down: F64, side: Int) {
