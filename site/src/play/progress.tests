@@ -19,3 +19,33 @@ test "a pond that couldn't be saved is saved when it's won again" {
   follow_hints(tab)
   expect saved_names(tab) == ["Heart"]
 }
+
+// What comes between a first win and a second. The page doesn't hear of the last three.
+type Mishap = nothing | first_save_fails | erased | damaged | saved_by_another_tab
+
+test "whatever came before, a win is saved once, and no pond that was saved is lost" {
+  set_time_limit(120s)
+  mishap = each(Mishap.all)
+  (link, name) = each(("1. Heart, solved", "Heart"), ("2. Daisy", "Daisy"))
+  tab = open_pond()
+  tab.set_reduced_motion(true)
+  tab.set_storage_full(mishap == :first_save_fails)
+  follow_hints(tab)
+  tab.set_storage_full(false)
+  tab.click("Restart")
+  tab.click("Ponds")
+  tab.click(link)
+  match mishap {
+    :nothing | :first_save_fails => {}
+    :erased => tab.store(:local, "eddies-progress", none, is_heard: false)
+    :damaged => tab.store(:local, "eddies-progress", `{"solved": 7`, is_heard: false)
+    :saved_by_another_tab =>
+      tab.store(:local, "eddies-progress", `{"solved": ["Heart", "Daisy", "Owl"]}`, is_heard: false)
+  }
+
+  earlier = saved_names(tab)
+  follow_hints(tab)
+  now = saved_names(tab)
+  for kept in earlier + [name] { expect now.count(it => it == kept) == 1 }
+  expect now.all(it => earlier.has(it) or it == "Heart" or it == name)
+}
