@@ -8,6 +8,15 @@ import ../levels/level { Level }
 data Progress { solved: List<Text> = [] }
 Progress is Json
 
+fn Progress.add(edit self, name: Str) {
+  // This pond is now solved, and no other is gained or lost.
+  claim every other: Text {
+    @solved.has(other) == (other == name or (old @solved).has(other))
+  }
+
+  if not @solved.has(name) { @solved.push(name) }
+}
+
 live saved = storage.slot("eddies-progress", Progress {})
 
 pub fn is_solved(level: Level) -> Bool { @saved.value.solved.has(level.name) }
@@ -21,6 +30,5 @@ pub fn next_unsolved(number: Int) -> Int? {
   order.first_where(other => not is_solved(course.levels[other - 1]))
 }
 
-pub fn record_solved(level: Level) {
-  if not is_solved(level) { @saved.change(it => it.solved.push(level.name)) }
-}
+// This saves even a pond that shows as solved, since its last save may have failed.
+pub fn record_solved(level: Level) { @saved.change(it => it.add(level.name)) }

@@ -45,6 +45,16 @@ test "whatever came before, a win is saved once, and no pond that was saved is l
 
   earlier = saved_names(tab)
   follow_hints(tab)
+
+  // A slot leaves text that it can't read until it has something new to save, and then saves all.
+  if mishap == :damaged and name == "Heart" {
+    expect tab.stored(:local, "eddies-progress") == `{"solved": 7`
+    tab.click("Next pond")
+    follow_hints(tab)
+    expect saved_names(tab) == ["Heart", "Daisy"]
+    return
+  }
+
   now = saved_names(tab)
   for kept in earlier + [name] { expect now.count(it => it == kept) == 1 }
   expect now.all(it => earlier.has(it) or it == "Heart" or it == name)
