@@ -1,11 +1,11 @@
 import icons { Icon }
 import widgets/toasts
+import ./levels/course
 import ./play/keys
 import ./play/preferences
 import ./play/progress
 import ./play/session
 import ./play/travel
-import ./rules/game { Game }
 import ./views/controls { PaddlePicker, SpinPicker, Tools }
 import ./views/help { Help }
 import ./views/pictures { Pictures }
@@ -13,8 +13,9 @@ import ./views/pond_canvas { PondCanvas }
 import ./views/pond_list { PondList }
 import ./views/status { Status }
 
-// Whatever the handler, a pond is saved as solved only when it has just judged a game to be won.
-claim before progress.record_solved(_) { Game.verdict returned :solved }
+// Whatever the handler, a pond is saved as solved only when it has just judged a game on that very
+// pond to be won.
+claim before progress.record_solved(level) { course.level_won_by returned some(level) }
 
 type Overlay = ponds | help
 

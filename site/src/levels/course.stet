@@ -1,5 +1,5 @@
 // The numbered ponds, in the order that they teach the game.
-import ../rules/game { plays_through }
+import ../rules/game { Game, plays_through }
 import ./eddies
 import ./level { Level }
 import ./millrace
@@ -10,6 +10,20 @@ pub const levels: List<Level> = ripples.levels + eddies.levels + millrace.levels
 // The build plays every pond, so none is released with a solution that the game would refuse.
 const are_playable: Bool = levels.all(level => plays_through(level.puzzle()))
 claim are_playable
+
+// The numbered pond that `game` has won, if any.
+pub fn level_won_by(game: Game) -> Level? {
+  claim if result is some(level) {
+    game.standing().is_won() and levels.has(level) and level.puzzle() == game.puzzle
+  }
+
+  claim if result is none and game.standing().is_won() {
+    every level in levels { level.puzzle() != game.puzzle }
+  }
+
+  if game.verdict() != :solved { return none }
+  levels.first_where(level => level.puzzle() == game.puzzle)
+}
 
 // Ponds are numbered from 1.
 pub data Chapter { key title: Text, first: Int, last: Int }

@@ -59,3 +59,11 @@ test "whatever came before, a win is saved once, and no pond that was saved is l
   for kept in earlier + [name] { expect now.count(it => it == kept) == 1 }
   expect now.all(it => earlier.has(it) or it == "Heart" or it == name)
 }
+
+test "a pond isn't saved until its last move is made, though it's hinted at and forecast" {
+  tab = open_pond("/?pond=3")
+  for target in ["Hint", "Stroke", "Hint"] { tab.click(target) }
+  expect tab.is_visible("all in place") and saved_names(tab).is_empty()
+  tab.click("Stroke")
+  expect saved_names(tab) == ["Toadstool"]
+}

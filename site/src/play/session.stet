@@ -1,4 +1,5 @@
 // The game that's being played, and all that the player can do to it.
+import ../levels/course
 import ../levels/place { Place }
 import ../rules/game { Game, Verdict }
 import ../rules/hint { Hint, hint_for }
@@ -108,7 +109,7 @@ fn play(move: Move) {
   sound.wake()
   @hint = none
   if not @sizes_left.has(@paddle.size) { choose_next_size() }
-  if @game.verdict() == :solved and @place is :numbered(_) { progress.record_solved(@level) }
+  if course.level_won_by(@game) is some(won) { progress.record_solved(won) }
 }
 
 // Hands back the paddle of the stroke that's undone, since that's the one to try again with.
