@@ -31,3 +31,11 @@ test "the forecast can be turned off, and stays off" {
   tab.click("Show the forecast")
   expect tab.count(css("#forecast .mosaic")) == 1
 }
+
+test "on a phone, turning the forecast off leaves the picture and the pond as they were" {
+  tab = open_pond(width: 360, height: 640)
+  (picture, pond) = (tab.bounding_box(css("#target .mosaic")), tab.bounding_box(css("#pond")))
+  tab.click("Show the forecast")
+  expect tab.bounding_box(css("#target .mosaic")) == picture
+  expect tab.bounding_box(css("#pond")) == pond
+}
