@@ -138,3 +138,17 @@ test "a paddle that's used up gives way to the next, and Undo hands it back" {
   tab.click("Undo")
   expect tab.attribute("4 by 4 paddle, 1 left", "aria-pressed") == "true"
 }
+
+// The storm has every size of paddle, and the longest caption.
+test "on each kind of screen, no text spills out, or moves the pond or the picture" {
+  set_time_limit(120s)
+  (width, height) = each((320, 568), (344, 882), (390, 780), (640, 360), (820, 1180), (1366, 650))
+  tab = open_pond("/?pond=storm-9223372036854775807", width: width, height: height)
+  fixtures = css("#pond, #target .mosaic")
+  at_first = tab.bounding_boxes(fixtures)
+  for control in [css("#pond"), "Show the forecast"] {
+    tab.tap(control)
+    expect tab.bounding_boxes(fixtures) == at_first
+    expect not tab.overflows_horizontally(css("html, hgroup, figure, figcaption, .picker"))
+  }
+}
