@@ -289,7 +289,10 @@ dialog {
 
   main h2 { font-size: 1.35rem }
 
-  .caption { font-size: 0.65rem }
+  .caption {
+    font-size: 0.65rem;
+    overflow-wrap: anywhere;
+  }
 
   .advice {
     min-height: 2.6em;
@@ -298,9 +301,17 @@ dialog {
     line-height: 1.3;
   }
 
+  /* The captions change during play, so they mustn't set the size of anything. */
   .pictures {
-    grid-template-columns: 1fr 1fr;
+    grid-template-columns: minmax(0, 1fr) minmax(6.75rem, 1fr);
     gap: 0.5rem;
+  }
+
+  .pictures figure { grid-template-columns: minmax(0, 1fr) auto }
+
+  .veil + figcaption small {
+    visibility: hidden;
+    overflow: hidden;
   }
 
   .pictures figcaption,
@@ -321,7 +332,10 @@ dialog {
 
   .picker { display: block }
 
-  .picker button { font-size: 0.85rem }
+  .picker button {
+    padding-inline: 0.15rem;
+    font-size: 0.85rem;
+  }
 
   .standing {
     min-height: 3.5rem;
