@@ -10,9 +10,11 @@ import ./session
 task follow_address {
   restart on router.url
 
-  if Place.parse(router.query("pond") else "") is some(place) {
+  code = router.query("pond") else ""
+  if Place.parse(code) is some(place) {
     if place != session.place { session.open(place) }
   } else {
+    if not code.is_empty() { toasts.show("That link names no pond, so here is another.") }
     router.replace(link_to(:numbered(progress.next_unsolved(0) else 1)))
   }
 }

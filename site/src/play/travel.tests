@@ -47,3 +47,26 @@ test "the last pond leads round to the first that's unsolved" {
   tab.click("Next pond")
   expect tab.address() == "/?pond=1"
 }
+
+const no_such_pond = "That link names no pond, so here is another."
+
+test "a damaged link opens the first pond, and says so once" {
+  set_time_limit(120s)
+  tab = open_pond("/?pond={each("gust-12.", "16", "hail-3", "%20", "%")}")
+  expect tab.address() == "/?pond=1" and tab.texts(css("main h2")) == ["Heart"]
+  expect tab.is_visible(no_such_pond)
+  tab.reload()
+  expect not tab.is_visible(no_such_pond)
+}
+
+test "an address with no pond, an empty one or a real one gets no notice" {
+  tab = open_pond(each("/", "/?pond=", "/?pond=1"))
+  expect tab.address() == "/?pond=1" and not tab.is_visible(no_such_pond)
+}
+
+test "a damaged link passes over the ponds that are solved" {
+  tab = open_pond()
+  follow_hints(tab)
+  tab.visit("/?pond=1.")
+  expect tab.texts(css("main h2")) == ["Daisy"] and tab.is_visible(no_such_pond)
+}
