@@ -226,6 +226,12 @@ main h2 {
 
 .standing button { min-height: 2.75rem }
 
+.standing button:not(.primary) {
+  min-width: 2.75rem;
+  border-color: #24454d;
+  background: var(--card);
+}
+
 .standing.solved {
   border-color: var(--sunlight);
   background: rgb(247 211 114 / 0.1);

@@ -2,11 +2,12 @@
 import widgets/shortcuts { Command, Listener }
 import ./session
 
-pub type Action = flip_spin | next_paddle | drift | undo | restart | hint
+pub type Action = flip_spin | next_paddle | lift | drift | undo | restart | hint
 
 pub live commands = [
   Command { id: Action.flip_spin, label: "Switch the spin", keys: "s" },
   Command { id: Action.next_paddle, label: "Change paddle", keys: "p" },
+  Command { id: Action.lift, label: "Lift the paddle", keys: "escape" },
   Command { id: Action.drift, label: "Drift", keys: "d" },
   Command { id: Action.undo, label: "Undo", keys: "z" },
   Command { id: Action.restart, label: "Restart", keys: "r" },
@@ -16,6 +17,9 @@ pub live commands = [
 var listener = Listener()
 
 pub fn press(event: KeyEvent) {
+  // An Escape that has closed a dialog may still be held down.
+  if event.key == "Escape" and event.repeat { return }
+
   if arrow_step(event.key) is some((across, down)) and not (event.alt or event.meta or event.ctrl) {
     event.prevent_default()
     session.nudge_paddle(across, down)
@@ -41,6 +45,7 @@ fn run(action: Action) {
   match action {
     :flip_spin => session.flip_spin()
     :next_paddle => session.choose_next_size()
+    :lift => session.lift_paddle()
     :drift => session.drift()
     :undo => session.undo()
     :restart => session.restart()

@@ -1,5 +1,5 @@
-import test_tabs { css }
-import ../helpers { let_water_rest, open_pond, status, stroke_at }
+import test_tabs { BrowserTab, css, wait }
+import ../helpers { aim_at, let_water_rest, open_pond, status, stroke_at }
 
 with test_tabs
 
@@ -70,4 +70,64 @@ test "once a game is over, the keys for a hint, a drift and a paddle do nothing"
   expect status(tab) == "The water is still, with 8 leaves out of place."
   tab.press("z")
   expect tab.is_disabled("Undo")
+}
+
+fn forecast(tab: BrowserTab) -> Text { tab.texts(css("#forecast figcaption")).join("") }
+
+test "Escape and Lift each show the forecast of a drift, and keep the game and the hint" {
+  tab = open_pond("/?pond=9")
+  stroke_at(tab, 3, 4, 4)
+  for is_by_key in [true, false] {
+    tab.click("Hint")
+    expect forecast(tab) == "With this stroke 7 out of place"
+    expect tab.texts(css(".standing button")) == ["Lift", "Stroke"]
+    if is_by_key { tab.press("escape") } else { tab.tap("Lift") }
+    expect forecast(tab) == "Forecast 11 out of place" and tab.count(css(".standing button")) == 0
+    tab.press("enter")
+    expect forecast(tab) == "Forecast 11 out of place"
+    expect status(tab) == "Hint: turn the gold 3×3 square counterclockwise."
+    expect tab.is_visible("3 by 3 paddle, 2 left")
+  }
+}
+
+test "a lifted paddle keeps its size and spin, and stays up until it's aimed again" {
+  tab = open_pond("/?pond=7")
+  for key in ["p", "s", "left", "escape", "escape"] { tab.press(key) }
+  expect tab.attribute("3 by 3 paddle, 1 left", "aria-pressed") == "true"
+  expect tab.attribute("Counterclockwise", "aria-pressed") == "true"
+  for key in ["s", "p", "z", "r", "space"] { tab.press(key) }
+  expect forecast(tab) == "Forecast 15 out of place" and tab.is_disabled("Undo")
+  tab.press("up")
+  expect tab.is_visible("Lift") and tab.is_visible("Stroke")
+}
+
+test "Escape lifts the paddle from under a mouse, until that moves" {
+  tab = open_pond("/?pond=6")
+  aim_at(tab, 4, 2, 1)
+  tab.press("escape")
+  wait(1s)
+  tab.press("enter")
+  expect forecast(tab) == "Forecast 12 out of place" and tab.is_disabled("Undo")
+  aim_at(tab, 4, 0, 3)
+  expect forecast(tab) == "With this stroke all in place"
+}
+
+test "Escape only closes a dialog, even if it's held down" {
+  tab = open_pond()
+  tab.press("left")
+  tab.click(each("Ponds", "How to play"))
+  if each(false, true) { tab.click(css("dialog h2")) }
+  tab.key_down("escape")
+  expect tab.count(css("dialog")) == 0 and tab.is_visible("Stroke")
+  tab.key_repeat("escape")
+  tab.key_up("escape")
+  expect tab.is_visible("Stroke")
+  tab.press("escape")
+  expect not tab.is_visible("Stroke")
+}
+
+test "the help lists Escape" {
+  tab = open_pond()
+  tab.click("How to play")
+  expect tab.has_text(css(".keys"), "Lift the paddle") and tab.has_text(css(".keys"), "Esc")
 }

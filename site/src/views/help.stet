@@ -42,7 +42,7 @@ pub view Help(on.close) {
     </ul>
     <p class="muted">
       "Click to stroke, and right-click to switch the spin. With a finger, tap to aim and then "
-      "press Stroke. With the keyboard, the arrows aim and Enter strokes."
+      "press Stroke or Lift. With the keyboard, the arrows aim, Enter strokes and Escape lifts."
     </p>
     <div class="keys wide-only"><shortcuts.Sheet commands={keys.commands}/></div>
   </dialog.Dialog>

@@ -43,6 +43,7 @@ pub view Status() {
     } else if session.verdict == :missed {
       <button class="primary" on.click={session.restart()}>"Try again"</button>
     } else if session.aimed is not none and session.paddle.grip == :placed {
+      <button on.click={session.lift_paddle()}>"Lift"</button>
       <button class="primary" on.click={session.stroke()}>"Stroke"</button>
     }
   </div>
