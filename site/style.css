@@ -293,7 +293,10 @@ dialog {
 
   h1 { font-size: 1.25rem }
 
-  main h2 { font-size: 1.35rem }
+  /* On the narrowest phones, it's the title that gives way to the pictures. */
+  main > hgroup { container-type: inline-size }
+
+  main h2 { font-size: min(1.35rem, 20cqi) }
 
   .caption {
     font-size: 0.65rem;
@@ -309,7 +312,7 @@ dialog {
 
   /* The captions change during play, so they mustn't set the size of anything. */
   .pictures {
-    grid-template-columns: minmax(0, 1fr) minmax(6.75rem, 1fr);
+    grid-template-columns: repeat(2, minmax(0, 1fr));
     gap: 0.5rem;
   }
 
@@ -344,6 +347,7 @@ dialog {
   }
 
   .standing {
+    gap: 0.4rem;
     min-height: 3.5rem;
     padding: 0.3rem 0.4rem 0.3rem 0.75rem;
   }
@@ -356,19 +360,21 @@ dialog {
   /* The pond lies between the pictures and the controls. */
   .millpond { width: min(100% - 1rem, max(24rem, 100dvh - 27rem)) }
 
+  /* Two equal pictures need 14rem, since the forecast has its caption and its switch below it. */
   main {
     grid-template:
       "title pictures" auto
       "advice advice" auto
       "pond pond" auto
       "controls controls" auto
-      / minmax(0, 1fr) min(16rem, 66%);
+      / minmax(0, 1fr) clamp(14rem, 66%, 16rem);
     gap: 0.4rem 0.5rem;
     padding-bottom: 0.5rem;
   }
 
   #pond {
-    max-width: max(18rem, 100dvh - 25rem);
+    /* That leaves room for everything else, and for a margin below it. */
+    max-width: max(18rem, 100dvh - 26.25rem);
     margin-inline: auto;
   }
 }

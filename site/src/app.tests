@@ -152,3 +152,13 @@ test "on each kind of screen, no text spills out, or moves the pond or the pictu
     expect not tab.overflows_horizontally(css("html, hgroup, figure, figcaption, .picker"))
   }
 }
+
+test "at 390 by 780 there's a margin below the last buttons, even with the longest status" {
+  tab = open_pond("/?pond=15", width: 390, height: 780)
+  tab.set_reduced_motion(true)
+  at_first = tab.bounding_box(css(".tools"))
+  expect at_first.y + at_first.height <= 780.0 - 8.0
+  for control in [css("#pond"), "Stroke", "Hint", css("#pond")] { tab.tap(control) }
+  expect status(tab).starts_with("Hint: undo") and tab.is_visible("Lift")
+  expect tab.bounding_box(css(".tools")) == at_first
+}
