@@ -35,6 +35,16 @@ pub fn Motion.new(start: Pond) -> Motion {
   Motion { pond: start, quarters: List.filled(start.leaves.size, 0) }
 }
 
+// The pond once `beats` are over, as if they had been watched.
+pub fn Motion.after(start: Pond, beats: [Beat]) -> Motion {
+  var motion = Motion { ..Motion(start), beats }
+  for beat in beats {
+    for whirlpool in beat.turns { motion.finish(whirlpool) }
+  }
+
+  motion
+}
+
 fn Motion.is_turning(self) -> Bool { @turns.any(turn => not turn.is_done()) }
 
 pub fn Motion.has_reached(self, goal: [Beat]) -> Bool { @beats == goal and not @is_turning() }

@@ -37,6 +37,21 @@ test "however play interrupts it, what's shown comes to rest as the game stands"
   expect motion.pond == game.pond() and motion.waiting() == water.eddies
 }
 
+test "a game that's resumed is at rest, as if it had been watched, and can be run back" (
+  steps: List<Step>,
+) {
+  var game = Game(course.levels[14].puzzle())
+  for step in steps { take_step(edit game, step) }
+  (start, water) = (game.puzzle.start, game.water())
+  var resumed = Motion.after(start, water.beats), watched = Motion(start)
+  for _ in 0..500 { _ = watched.advance(water.beats, 0.2) }
+  expect resumed.has_reached(water.beats) and resumed.advance(water.beats, 0.2).is_empty()
+  expect resumed.pond == game.pond() and resumed.waiting() == water.eddies
+  expect resumed.quarters == watched.quarters
+  for _ in 0..500 { _ = resumed.advance([], 0.2) }
+  expect resumed.pond == start
+}
+
 test "whirlpools that overlap take turns, and one that's apart doesn't wait" {
   (large, inside, apart) = (clockwise(3, 0, 0), clockwise(2, 1, 1), counterclockwise(2, 3, 0))
   goal = [Beat { turns: [large, inside, apart] }]

@@ -30,6 +30,17 @@ pub fn Game.new(puzzle: Puzzle) -> Game {
   Game { puzzle, moves: [] }
 }
 
+// The game after `moves`, which may be anything at all. It's at its start instead if the rules
+// refuse one of them, or if they would win.
+pub fn Game.resumed(puzzle: Puzzle, moves: [Move]) -> Game {
+  var game = Game(puzzle)
+  for move in moves {
+    if not game.play(move) { return Game(puzzle) }
+  }
+
+  if game.verdict() == :solved { Game(puzzle) } else { game }
+}
+
 pub fn Game.side(self) -> Size { @puzzle.start.side }
 
 pub fn Game.strokes_left(self) -> Int {

@@ -72,6 +72,28 @@ test "a solution doesn't play through if it drifts on calm water, or has already
   expect not plays_through(Puzzle(drawing("..... ..... ..... ..... ....."), [first]))
 }
 
+test "a game is resumed as its moves left it, even if they lost" {
+  moves: List<Move> = each([], [first], [first, :drift, :drift], [second, first])
+  expect Game.resumed(puzzle(), moves) == played(puzzle(), moves)
+}
+
+test "a game is resumed at its start if a move is refused, or if the moves win" {
+  huge = Int.max_value()
+  moves: List<Move> = each(
+    [first, second],
+    [first, second, :drift],
+    [:drift, first],
+    [first, first],
+    [first, :stroke(clockwise(3, 3, 0))],
+    [first, :stroke(clockwise(3, -1, 0))],
+    [first, :stroke(clockwise(3, huge, 0))],
+    [first, :stroke(clockwise(3, 0, huge))],
+    [first, :stroke(clockwise(huge, 1, 1))],
+  )
+
+  expect Game.resumed(puzzle(), moves) == Game(puzzle())
+}
+
 // A plain model of the brief, which shares no code with the rules. It keeps a grid of letters, and
 // gives each whirlpool a birth number.
 data ModelWhirlpool { left: Int, top: Int, size: Int, is_clockwise: Bool, born: Int }

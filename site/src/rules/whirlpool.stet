@@ -37,7 +37,8 @@ pub fn Whirlpool.is_within(self, side: Int) -> Bool {
       and @left + @size - 1 < side
       and @top + @size - 1 < side)
 
-  0 <= @left and @left + @size <= side and 0 <= @top and @top + @size <= side
+  // A saved stroke may hold any numbers, so this adds none that could overflow.
+  @size <= side and 0 <= @left <= side - @size and 0 <= @top <= side - @size
 }
 
 pub fn Whirlpool.overlaps(self, other: Whirlpool) -> Bool {
