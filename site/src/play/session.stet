@@ -5,6 +5,7 @@ import ../rules/game { Game, Verdict }
 import ../rules/hint { Hint, hint_for }
 import ../rules/water { Move }
 import ../rules/whirlpool { Spin, Whirlpool }
+import ./kept
 import ./layout { middle_of }
 import ./motion { Motion }
 import ./paddle { Paddle }
@@ -14,9 +15,9 @@ import ./sound
 const first_place = Place.numbered(1)
 
 pub var place = first_place
-pub var game = Game(first_place.level().puzzle())
-pub var motion = Motion(first_place.level().puzzle().start)
-pub var paddle = Paddle { size: 3 }
+pub var game = kept.game_at(first_place, first_place.level().puzzle())
+pub var motion = Motion.after(@game.puzzle.start, @game.water().beats)
+pub var paddle = first_paddle(@game)
 pub var seconds_since_win = 0.0
 
 // The hint that was asked for, until the game next changes.
@@ -54,12 +55,17 @@ tested claim if @hint is some(:play(move)) { @game.allows(move) }
 
 pub fn open(place: Place) {
   @place = place
-  @game = Game(@level.puzzle())
-  @motion = Motion(@game.puzzle.start)
+  @game = kept.game_at(place, @level.puzzle())
+  @motion = Motion.after(@game.puzzle.start, @water.beats)
+  @paddle = first_paddle(@game)
   @hint = none
+}
 
-  // The widest paddle is only a first guess, and needn't be the one to start with.
-  @paddle = Paddle { size: @sizes_left.last() else panic("every puzzle has a stroke") }
+// The widest paddle is only a first guess, and needn't be the one to start with. A lost game has
+// none left, so it gets the one that it would start again with.
+fn first_paddle(game: Game) -> Paddle {
+  sizes = if game.is_over() { game.puzzle.paddle_sizes() } else { game.sizes_left() }
+  Paddle { size: sizes.last() else panic("every puzzle has a stroke") }
 }
 
 pub fn let_time_pass(seconds: F64) {
@@ -109,19 +115,24 @@ fn play(move: Move) {
   sound.wake()
   @hint = none
   if not @sizes_left.has(@paddle.size) { choose_next_size() }
+  kept.keep(@place, @game)
   if course.level_won_by(@game) is some(won) { progress.record_solved(won) }
 }
 
 // Hands back the paddle of the stroke that's undone, since that's the one to try again with.
 pub fn undo() {
-  if @game.moves.last() is some(:stroke(undone)) { choose_size(undone.size) }
-  @game.undo()
   @hint = none
+  last = @game.moves.last() else return
+  if last is :stroke(undone) { choose_size(undone.size) }
+  @game.undo()
+  kept.keep(@place, @game)
 }
 
 pub fn restart() {
-  @game.restart()
   @hint = none
+  if @game.moves.is_empty() { return }
+  @game.restart()
+  kept.keep(@place, @game)
 }
 
 // A stroke that's hinted at is also lined up, so that it only has to be confirmed.

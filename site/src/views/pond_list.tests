@@ -38,7 +38,7 @@ test "any pond can be chosen, even in the middle of a turn, and Back returns" {
     == "..GORRR. .R.VGR.. ROVR.OOR OG.GGGVO GVVOV.OG V......V WW....WW WWW..WWW"
   expect tab.attribute("5 by 5 paddle, 1 left", "aria-pressed") == "true"
   tab.back()
-  expect tab.texts(css("main h2")) == ["Heart"] and tab.is_disabled("Undo")
+  expect tab.texts(css("main h2")) == ["Heart"] and tab.is_enabled("Try again")
 }
 
 test "choosing the pond that's open keeps the game" {

@@ -1,0 +1,158 @@
+import test_tabs { BrowserTab, css, wait }
+import ../helpers {
+  aim_at, follow_hints, let_water_rest, open_pond, painted_leaves, status, stroke_at,
+}
+
+with test_tabs
+
+const two_waiting = "2 eddies will turn on your next move."
+
+fn calm(misplaced: Int) -> Text { "Calm water, with {misplaced} leaves out of place." }
+
+fn press_and_watch(tab: BrowserTab, button: Str) {
+  tab.click(button)
+  let_water_rest(tab)
+}
+
+test "a reload in the middle of a turn brings the game back at rest, until it's won" {
+  tab = open_pond("/?pond=9")
+  aim_at(tab, 3, 4, 4)
+  tab.pointer_down()
+  tab.pointer_up()
+  tab.hover("Ponds")
+  expect status(tab) == "The water is turning…"
+  tab.reload()
+  expect status(tab) == two_waiting and tab.is_visible("3 by 3 paddle, 2 left")
+  expect tab.texts(css("#forecast figcaption")) == ["Forecast 11 out of place"]
+  expect tab.address() == "/?pond=9"
+  tab.click("Counterclockwise")
+  stroke_at(tab, 3, 2, 3)
+  stroke_at(tab, 3, 3, 1)
+  expect status(tab) == "The water is still, and the picture is whole."
+  expect tab.stored_keys(:local) == ["eddies-progress"]
+  tab.reload()
+  expect status(tab) == calm(17) and tab.is_disabled("Undo")
+  tab.click("Ponds")
+  expect tab.is_visible("9. Fox, solved")
+}
+
+test "each pond keeps its own moves, as the last move, undo or restart left them" {
+  tab = open_pond("/?pond=5")
+  stroke_at(tab, 3, 3, 2)
+  press_and_watch(tab, "Drift")
+  tab.click("Ponds")
+  tab.click("3. Toadstool")
+  stroke_at(tab, 3, 0, 0)
+  tab.back()
+  expect status(tab) == calm(6)
+  press_and_watch(tab, "Undo")
+  expect status(tab) == two_waiting
+  tab.reload()
+  expect status(tab) == two_waiting
+  tab.click("Restart")
+  tab.reload()
+  expect status(tab) == calm(13) and tab.is_disabled("Undo")
+  tab.forward()
+  expect status(tab) == two_waiting and tab.is_visible("3 by 3 paddle, 1 left")
+}
+
+// The page starts on pond 1, and opens any other.
+test "a lost game is kept, so that its last stroke can be undone" {
+  tab = open_pond()
+  stroke_at(tab, 3, 0, 0)
+  if each(false, true) {
+    tab.visit("/?pond=2")
+    tab.click("Ponds")
+    tab.click("1. Heart")
+  } else {
+    tab.reload()
+  }
+
+  expect status(tab) == "The water is still, with 8 leaves out of place."
+  expect tab.is_enabled("Try again")
+  wait(400ms)
+  expect painted_leaves(tab, 7) == "RW..RR. RRRRRRR RWRRRRR RRRRRRR .RRR... ..RRRR. ...RR.."
+  press_and_watch(tab, "Undo")
+  expect status(tab) == calm(4)
+}
+
+test "a game comes back with a paddle that's left, and without its aim or its hint" {
+  tab = open_pond("/?pond=7")
+  for key in ["h", "enter", "h"] { tab.press(key) }
+  expect status(tab).starts_with("Hint") and tab.is_visible("Stroke")
+  tab.reload()
+  expect status(tab) == two_waiting and not tab.is_visible("Stroke")
+  expect tab.attribute("3 by 3 paddle, 1 left", "aria-pressed") == "true"
+}
+
+test "undoing a win keeps the moves before it, and the pond stays solved" {
+  tab = open_pond("/?pond=3")
+  follow_hints(tab)
+  tab.click("Undo")
+  tab.reload()
+  expect status(tab) == two_waiting
+  tab.click("Ponds")
+  expect tab.is_visible("3. Toadstool, solved")
+}
+
+// Columns and rows count from 0 here, as they do in what's saved.
+fn saved_stroke(size: Int, left: Int, top: Int, spin: Str = "clockwise") -> Text {
+  json.fill(`{"stroke": {"left": ?, "top": ?, "size": ?, "spin": ?}}`, left, top, size, spin)
+}
+
+fn saved_game(moves: [Text]) -> Text { "\{\"moves\": [{moves.join(", ")}]}" }
+
+test "saved moves that are damaged, refused or winning open the start, and touch nothing else" {
+  set_time_limit(120s)
+  tab = open_pond()
+  follow_hints(tab)
+  tab.visit("/?pond=3")
+  stroke_at(tab, 3, 0, 0)
+  first = saved_stroke(3, 4, 4)
+  tab.store(:local, "eddies-moves/drawn/Fox", saved_game([first, `"drift"`]))
+  tab.visit("/?pond=9")
+  expect status(tab) == calm(11) and tab.is_visible("3 by 3 paddle, 2 left")
+  rest = [
+    saved_stroke(3, 2, 3, spin: "counterclockwise"),
+    saved_stroke(3, 3, 1, spin: "counterclockwise"),
+  ]
+  for text in [
+    saved_game([saved_stroke(5, 0, 0)]),
+    saved_game([saved_stroke(3, 5, 0)]),
+    saved_game([`"drift"`, first]),
+    saved_game([first] + rest),
+    saved_game([first, `"drift"`, `"drift"`]),
+    saved_game([first, saved_stroke(3, Int.max_value(), 0)]),
+    saved_game([first, saved_stroke(1, 0, 0)]),
+    saved_game([first, `"splash"`]),
+    `{"moves": [`,
+  ] {
+    tab.store(:local, "eddies-moves/drawn/Fox", text)
+    tab.reload()
+    expect status(tab) == calm(17) and tab.is_visible("3 by 3 paddle, 3 left")
+  }
+
+  tab.click("Ponds")
+  expect tab.texts(css(".ponds .solved")) == ["Heart"]
+  tab.click("3. Toadstool")
+  expect status(tab) == two_waiting
+}
+
+test "tabs keep to their own games, and on one pond the last change is kept" {
+  (first, second, other) = (open_pond("/?pond=5"), open_pond("/?pond=5"), open_pond("/?pond=3"))
+  stroke_at(first, 3, 3, 2)
+  stroke_at(other, 3, 0, 0)
+  press_and_watch(first, "Drift")
+  expect status(second) == calm(13)
+
+  // With no move to take back, these aren't changes.
+  for key in ["z", "r", "d"] { second.press(key) }
+  first.reload()
+  expect status(first) == calm(6)
+  stroke_at(second, 3, 3, 2)
+  expect status(first) == calm(6)
+  for tab in [first, other] {
+    tab.reload()
+    expect status(tab) == two_waiting
+  }
+}
