@@ -6,9 +6,12 @@ import ../rules/game { Game }
 import ../rules/puzzle { Puzzle }
 import ../rules/water { Move }
 
-data Kept { moves: List<Move> }
+// Of two wild ponds, the one that changed later has the higher `serial`. A clock would be simpler,
+// but can be set back.
+data Kept { moves: List<Move>, serial: Int = 0 }
 Kept is Json { is_saved = true }
 
+const wild_limit = 20
 const wild_prefix = "eddies-moves/wild/"
 
 // A drawn pond is saved by name, as it is when it's solved.
@@ -29,7 +32,32 @@ pub fn game_at(place: Place, puzzle: Puzzle) -> Game {
 pub fn keep(place: Place, game: Game) {
   key = key_of(place)
   if game.moves.is_empty() or game.verdict() == :solved { return forget(key) }
-  _ = Storage.set(:local, key, json.encode(Kept { moves: game.moves }))
+  others = if place is :wild(_, _) { wild_ponds_besides(key) } else { [] }
+  kept = Kept { moves: game.moves, serial: next_serial(others) }
+  if Storage.set(:local, key, json.encode(kept)) {
+    for other in crowded_out(others) { forget(other.key) }
+  }
+}
+
+data Entry { key: Text, serial: Int }
+
+// One that can't be read counts as the oldest.
+fn wild_ponds_besides(key: Str) -> List<Entry> {
+  Storage.keys(:local)
+    .filter(other => other.starts_with(wild_prefix) and other != key)
+    .map(other => Entry { key: other, serial: kept_under(other)?.serial else Int.min_value() })
+}
+
+// Only text that's been edited by hand can have the last serial that there is.
+fn next_serial(others: [Entry]) -> Int {
+  latest = others.map(other => other.serial).max() else return 0
+  latest.checked_add(1) else latest
+}
+
+// Those that have to be forgotten, to leave room for one more.
+fn crowded_out(others: [Entry]) -> List<Entry> {
+  oldest_first = others.sorted_by(other => other.serial)
+  oldest_first[..max(others.size + 1 - wild_limit, 0)]
 }
 
 // This fails only in a browser that allows no storage, where there's nothing to forget.

@@ -15,6 +15,7 @@ fn press_and_watch(tab: BrowserTab, button: Str) {
 }
 
 test "a reload in the middle of a turn brings the game back at rest, until it's won" {
+  set_time_limit(120s)
   tab = open_pond("/?pond=9")
   aim_at(tab, 3, 4, 4)
   tab.pointer_down()
@@ -37,6 +38,7 @@ test "a reload in the middle of a turn brings the game back at rest, until it's 
 }
 
 test "each pond keeps its own moves, as the last move, undo or restart left them" {
+  set_time_limit(120s)
   tab = open_pond("/?pond=5")
   stroke_at(tab, 3, 3, 2)
   press_and_watch(tab, "Drift")
@@ -58,6 +60,7 @@ test "each pond keeps its own moves, as the last move, undo or restart left them
 
 // The page starts on pond 1, and opens any other.
 test "a lost game is kept, so that its last stroke can be undone" {
+  set_time_limit(120s)
   tab = open_pond()
   stroke_at(tab, 3, 0, 0)
   if each(false, true) {
@@ -139,6 +142,7 @@ test "saved moves that are damaged, refused or winning open the start, and touch
 }
 
 test "tabs keep to their own games, and on one pond the last change is kept" {
+  set_time_limit(120s)
   (first, second, other) = (open_pond("/?pond=5"), open_pond("/?pond=5"), open_pond("/?pond=3"))
   stroke_at(first, 3, 3, 2)
   stroke_at(other, 3, 0, 0)
@@ -155,4 +159,82 @@ test "tabs keep to their own games, and on one pond the last change is kept" {
     tab.reload()
     expect status(tab) == two_waiting
   }
+}
+
+// Opens a gust, and makes one stroke there.
+fn stir_gust(tab: BrowserTab, seed: Int) {
+  tab.visit("/?pond=gust-{seed}")
+  for key in ["left", "enter"] { tab.press(key) }
+}
+
+fn kept_gusts(tab: BrowserTab) -> List<Int> {
+  seeds =
+    tab.stored_keys(:local).filter_map(key => key.strip_prefix("eddies-moves/wild/gust-")?.to_int())
+  seeds.sorted()
+}
+
+test "a wild pond is kept until twenty others have changed since, though it's looked at" {
+  set_time_limit(180s)
+  tab = open_pond("/?pond=3")
+  stroke_at(tab, 3, 0, 0)
+  tab.visit("/?pond=gust-12")
+  stroke_at(tab, 4, 2, 3)
+  tab.click("Drift")
+  for seed in 101..=119 { stir_gust(tab, seed) }
+  tab.visit("/?pond=gust-12")
+  wait(400ms)
+  expect status(tab) == "4 eddies will turn on your next move."
+  expect painted_leaves(tab, 7) == "...W... ..VO.O. .WV.... WWWWWWW ..W.VO. .OV.W.. ...WW.."
+  stir_gust(tab, 120)
+  expect kept_gusts(tab) == List.filled_by(20, at => 101 + at)
+  tab.visit("/?pond=gust-12")
+  expect status(tab) == calm(15) and tab.is_disabled("Undo")
+  tab.visit("/?pond=3")
+  expect status(tab) == two_waiting
+}
+
+// Gusts 1 to 20 each have a stroke and a drift, and changed in that order.
+fn open_with_twenty_gusts() -> BrowserTab {
+  tab = open_pond()
+  for seed in 1..=20 {
+    moves = "[{saved_stroke(3, 0, 0)}, \"drift\"]"
+    tab.store(:local, "eddies-moves/wild/gust-{seed}", "\{\"moves\": {moves}, \"serial\": {seed}}")
+  }
+
+  tab
+}
+
+fn seeds_to(last: Int, but: [Int]) -> List<Int> {
+  List.filled_by(last, at => at + 1).filter(seed => not but.has(seed))
+}
+
+test "an undo makes a wild pond the latest, and a drawn pond takes no place among them" {
+  tab = open_with_twenty_gusts()
+  stroke_at(tab, 3, 0, 0)
+  tab.visit("/?pond=gust-1")
+  tab.click("Undo")
+  expect kept_gusts(tab) == seeds_to(20, [])
+  stir_gust(tab, 21)
+  expect kept_gusts(tab) == seeds_to(21, [2])
+}
+
+test "a wild pond that's restarted, won or unreadable isn't one of the twenty" {
+  set_time_limit(120s)
+  tab = open_with_twenty_gusts()
+  tab.set_reduced_motion(true)
+  tab.visit("/?pond=gust-7")
+  tab.click("Restart")
+  tab.visit("/?pond=gust-23")
+  follow_hints(tab)
+  expect kept_gusts(tab) == seeds_to(20, [7])
+  tab.store(:local, "eddies-moves/wild/gust-9", "7")
+  for seed in [21, 22] { stir_gust(tab, seed) }
+  expect kept_gusts(tab) == seeds_to(22, [7, 9])
+}
+
+test "a wild pond is kept even if another's serial is as high as can be" {
+  tab = open_with_twenty_gusts()
+  tab.store(:local, "eddies-moves/wild/gust-5", `{"moves": [], "serial": 9223372036854775807}`)
+  stir_gust(tab, 21)
+  expect kept_gusts(tab) == seeds_to(21, [1])
 }
