@@ -1,6 +1,7 @@
 // The half-played ponds, which the browser remembers. Each has its own key in storage, so that
 // damage to one, or a save from another tab, can't cost any other its moves.
 import json { Json }
+import storage
 import ../levels/place { Place }
 import ../rules/game { Game }
 import ../rules/puzzle { Puzzle }
@@ -13,6 +14,10 @@ Kept is Json { is_saved = true }
 
 const wild_limit = 20
 const wild_prefix = "eddies-moves/wild/"
+
+// Only a slot can give Stet's warning about saving, which the solved ponds use too, and a slot's
+// key is fixed. So whatever storage refuses is offered again through this one, which is never read.
+live refused = storage.slot<Text>("eddies-refused", "")
 
 // A drawn pond is saved by name, as it is when it's solved.
 fn key_of(place: Place) -> Text {
@@ -33,9 +38,15 @@ pub fn keep(place: Place, game: Game) {
   key = key_of(place)
   if game.moves.is_empty() or game.verdict() == :solved { return forget(key) }
   others = if place is :wild(_, _) { wild_ponds_besides(key) } else { [] }
-  kept = Kept { moves: game.moves, serial: next_serial(others) }
-  if Storage.set(:local, key, json.encode(kept)) {
+  text = json.encode(Kept { moves: game.moves, serial: next_serial(others) })
+  if Storage.set(:local, key, text) {
     for other in crowded_out(others) { forget(other.key) }
+    if @refused.has_failed { @refused.set("") }
+  } else {
+    @refused.set(key + text)
+
+    // What's left there is from before this change, so it's no longer how the player left the pond.
+    forget(key)
   }
 }
 

@@ -1,4 +1,4 @@
-import test_tabs { BrowserTab, css, wait }
+import test_tabs { BrowserTab, css, role, wait }
 import ../helpers {
   aim_at, follow_hints, let_water_rest, open_pond, painted_leaves, status, stroke_at,
 }
@@ -237,4 +237,42 @@ test "a wild pond is kept even if another's serial is as high as can be" {
   tab.store(:local, "eddies-moves/wild/gust-5", `{"moves": [], "serial": 9223372036854775807}`)
   stir_gust(tab, 21)
   expect kept_gusts(tab) == seeds_to(21, [1])
+}
+
+const warning = "Your changes couldn't be saved on this device. Dismiss"
+
+test "if nothing can be saved, play goes on, with one warning until a save has worked" {
+  set_time_limit(120s)
+  tab = open_pond("/?pond=9")
+  tab.set_storage_full(true)
+  for key in ["h", "enter", "d"] { tab.press(key) }
+  expect tab.texts(role(:alert)) == [warning]
+  tab.click("Dismiss")
+  for key in ["z", "r", "h", "enter", "d"] { tab.press(key) }
+  let_water_rest(tab)
+  expect status(tab) == calm(11) and tab.texts(role(:alert)).is_empty()
+  tab.set_storage_full(false)
+  tab.press("z")
+  expect open_pond("/?pond=9").is_visible(two_waiting)
+  tab.set_storage_full(true)
+  tab.press("d")
+  expect tab.texts(role(:alert)) == [warning]
+
+  // A win that can't be saved doesn't add a second.
+  for key in ["z", "h", "enter", "h", "enter"] { tab.press(key) }
+  expect tab.is_disabled("Hint") and tab.texts(role(:alert)) == [warning]
+}
+
+test "a pond whose last change wasn't saved opens from its start, and the others as they were" {
+  set_time_limit(120s)
+  tab = open_with_twenty_gusts()
+  tab.visit("/?pond=5")
+  stroke_at(tab, 3, 3, 2)
+  tab.set_storage_full(true)
+  tab.click("Drift")
+  tab.reload()
+  expect status(tab) == calm(13) and tab.is_disabled("Undo")
+  tab.set_storage_full(true)
+  stir_gust(tab, 21)
+  expect tab.texts(role(:alert)) == [warning] and kept_gusts(tab) == seeds_to(20, [])
 }
