@@ -29,7 +29,19 @@ fn key_of(place: Place) -> Text {
 
 fn kept_under(key: Str) -> Kept? { json.try_decode<Kept>(try Storage.get(:local, key)) }
 
+// Any game that isn't won comes back from its text with just the moves that it had.
+pub proof fn reads_back(game: Game, serial: Int) {
+  require not game.standing().is_won()
+
+  spec text = json.encode(Kept { moves: game.moves, serial })
+  claim json.try_decode<Kept>(text) is some(kept)
+    and Game.resumed(game.puzzle, kept.moves).moves == game.moves
+}
+
 pub fn game_at(place: Place, puzzle: Puzzle) -> Game {
+  // Looking at a pond saves and erases nothing, whatever is found there.
+  claim never uses Storage.set
+
   Game.resumed(puzzle, kept_under(key_of(place))?.moves else [])
 }
 
@@ -67,6 +79,12 @@ fn next_serial(others: [Entry]) -> Int {
 
 // Those that have to be forgotten, to leave room for one more.
 fn crowded_out(others: [Entry]) -> List<Entry> {
+  // Of the 20 places, 19 are left for these, and none goes while an older one stays.
+  claim others.size - result.size == min(others.size, 19)
+  claim every gone in result {
+    others.has(gone) and others.all(other => result.has(other) or gone.serial <= other.serial)
+  }
+
   oldest_first = others.sorted_by(other => other.serial)
   oldest_first[..max(others.size + 1 - wild_limit, 0)]
 }

@@ -162,6 +162,13 @@ pub spec fn Standing.is_legal(self, move: Move) -> Bool {
   }
 }
 
+// Whether each of the moves was legal in its turn.
+pub spec fn Standing.is_by_the_rules(self) -> Bool {
+  every done in 0..@moves.size {
+    Standing { puzzle: @puzzle, moves: @moves[..done] }.is_legal(@moves[done])
+  }
+}
+
 // Whether `line` could be played from here, and would win.
 pub spec fn Standing.is_won_by(self, line: [Move]) -> Bool {
   move = line.first() else return @is_won()

@@ -21,6 +21,9 @@ pub type Game { pub readonly puzzle: Puzzle, pub readonly moves: List<Move> }
   }
   claim stroke_count(@moves) <= stroke_count(@puzzle.solution)
 
+  // However a game was come by, it's in a position that the rules allow.
+  claim Standing { puzzle: @puzzle, moves: @moves }.is_by_the_rules()
+
 // How the game stands by the brief alone, without the code below.
 pub spec fn Game.standing(self) -> Standing { Standing { puzzle: @puzzle, moves: @moves } }
 
@@ -33,8 +36,17 @@ pub fn Game.new(puzzle: Puzzle) -> Game {
 // The game after `moves`, which may be anything at all. It's at its start instead if the rules
 // refuse one of them, or if they would win.
 pub fn Game.resumed(puzzle: Puzzle, moves: [Move]) -> Game {
+  spec saved = Standing { puzzle, moves }
+  claim identical(result.puzzle, puzzle)
+  claim result.moves == if saved.is_by_the_rules() and not saved.is_won() { moves } else { [] }
+
+  // Nothing that's saved can win a pond for the player.
+  claim result.moves.is_empty() or not result.standing().is_won()
+
   var game = Game(puzzle)
-  for move in moves {
+  for done, move in moves {
+    invariant identical(game.puzzle, puzzle) and game.moves == moves[..done]
+
     if not game.play(move) { return Game(puzzle) }
   }
 
