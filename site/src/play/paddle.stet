@@ -19,6 +19,12 @@ pub data Paddle {
 
 pub fn Paddle.stroke(self, side: Int) -> Whirlpool { stroke_near(@point, @size, @spin, side) }
 
+pub fn Paddle.lift(edit self) {
+  claim @grip == :lifted and @size == old @size and @spin == old @spin
+
+  @grip = :lifted
+}
+
 // A finger or a pen only aims, and the Stroke button makes its stroke.
 pub fn only_aims(event: PointerEvent) -> Bool { event.touch or event.pen }
 

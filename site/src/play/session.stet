@@ -85,13 +85,7 @@ pub fn press_pond(event: PointerEvent) { @paddle.press(event, @game.side()) }
 
 pub fn follow_pointer(event: PointerEvent) { @paddle.follow(event, @game.side()) }
 
-pub fn lift_paddle() {
-  // The prover takes no claim about a var that holds a Game, so these are left to the tests.
-  tested claim identical(@game, old @game) and @hint == old @hint
-  tested claim @paddle == Paddle { ..old @paddle, grip: :lifted }
-
-  @paddle.grip = :lifted
-}
+pub fn lift_paddle() { @paddle.lift() }
 
 pub fn nudge_paddle(across: F64, down: F64) { @paddle.nudge(across, down, @game.side()) }
 
