@@ -1,7 +1,9 @@
+import random
 import test_tabs { BrowserTab, css, role, wait }
 import ../helpers {
   aim_at, follow_hints, let_water_rest, open_pond, painted_leaves, status, stroke_at,
 }
+import ../levels/level { clockwise }
 
 with test_tabs
 
@@ -275,4 +277,78 @@ test "a pond whose last change wasn't saved opens from its start, and the others
   tab.set_storage_full(true)
   stir_gust(tab, 21)
   expect tab.texts(role(:alert)) == [warning] and kept_gusts(tab) == seeds_to(20, [])
+}
+
+type Spot = heart | toadstool | breeze
+type Deed = stroke | drift | undo | restart | lift | reload | visit(Spot)
+
+const deeds: List<Deed> = [
+  :stroke, :stroke, :stroke, :drift, :undo, :restart, :lift, :reload, :reload, :visit(:heart),
+  :visit(:toadstool), :visit(:breeze),
+]
+
+table code_of(spot: Spot) -> Str {
+  :heart     => "1"
+  :toadstool => "3"
+  :breeze    => "breeze-5"
+}
+
+fn puzzle_of(spot: Spot) -> Puzzle {
+  (Place.parse(code_of(spot)) else panic("each spot is a pond")).level().puzzle()
+}
+
+// The model is a map of whole games, with no text and no replay. These strokes win no pond.
+test "whatever two tabs do in turn, each shows its own game, or else the last that was changed" {
+  set_time_limit(180s)
+  tabs = [open_pond("/?pond=3"), open_pond("/?pond=3")]
+  var shown = List.filled(2, (Spot.toadstool, Game(puzzle_of(:toadstool))))
+  var latest = Map<Spot, Game>()
+  var rng = random.new(each(1, 2))
+  for _ in 0..40 {
+    (at, deed) = (rng.below(2), deeds[rng.below(deeds.size)])
+    tab = tabs[at]
+    var spot = shown[at].0, game = copy shown[at].1
+    match deed {
+      :stroke => {
+        aim_at(tab, 3, 0, 0)
+        tab.press_in(css("#pond"), "enter")
+        tab.hover("Ponds")
+        _ = game.play(clockwise(3, 0, 0))
+      }
+      :drift => {
+        tab.press("d")
+        _ = game.play(:drift)
+      }
+      :undo => {
+        tab.press("z")
+        game.undo()
+      }
+      :restart => {
+        tab.press("r")
+        game.restart()
+      }
+      :lift => for key in ["up", "escape"] { tab.press(key) }
+      :reload => tab.reload()
+      :visit(other) => {
+        tab.visit("/?pond={code_of(other)}")
+        spot = other
+      }
+    }
+
+    if deed is :reload | :visit(_) {
+      game = latest.get(spot) else Game(puzzle_of(spot))
+    } else if game != shown[at].1 {
+      latest[spot] = game
+    }
+
+    shown[at] = (spot, game)
+    for number, (_, expected) in shown { expect_game(tabs[number], expected) }
+  }
+}
+
+fn expect_game(tab: BrowserTab, game: Game) {
+  misplaced = game.forecast(:drift).misplaced_count(game.puzzle.target)
+  expect tab.texts(css("#forecast figcaption")) == ["Forecast {misplaced} out of place"]
+  expect tab.is_visible("3 by 3 paddle, {game.strokes_left()} left")
+  expect tab.is_disabled("Drift") == game.water().is_calm()
 }
