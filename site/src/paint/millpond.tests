@@ -7,7 +7,7 @@ const jumbled_heart = ".RR.RR. RWRRRRR RWRRRRR RRRRRRR .RRR... ..RRRR. ...RR.."
 
 // A new canvas is 300 pixels wide, but only 150 high.
 test "a pond that opens just as wide as a new canvas is painted whole" {
-  tab = open_pond(width: 600, height: 700)
+  tab = open_pond(width: 600, height: 720)
   expect tab.bounding_box(css("#pond")).width == 300.0
   expect painted_leaves(tab, 7) == jumbled_heart
 }
@@ -28,7 +28,7 @@ test "the canvas matches the screen's pixels in each of the narrowest windows th
 
 test "the canvas matches the screen's pixels as the window is resized and zoomed" {
   tab = open_pond()
-  for (width, height, pixel_ratio) in [(390, 780, 3.0), (600, 700, 1.0), (844, 390, 1.5)] {
+  for (width, height, pixel_ratio) in [(390, 780, 3.0), (600, 720, 1.0), (844, 390, 1.5)] {
     tab.resize(width, height, pixel_ratio: pixel_ratio)
     wait(400ms)
     expect_pixels_to_match(tab, pixel_ratio)
