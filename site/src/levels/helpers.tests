@@ -2,6 +2,7 @@ import ../rules/helpers { drawing }
 import ../rules/water { Move }
 import ./draft { Draft }
 import ./level { clockwise, counterclockwise }
+import ./made { Made }
 
 pub const kite_picture = "...R... ..RGO.. .RGWGO. ..VGV.. ...V... ...W... ..W...."
 pub const kite_moves: List<Move> = [counterclockwise(3, 2, 2), :drift, clockwise(4, 1, 0)]
@@ -19,3 +20,7 @@ pub fn drafted(name: Str, picture: Str, moves: [Move]) -> Draft {
 }
 
 pub fn kite(name: Str = "Kite") -> Draft { drafted(name, kite_picture, kite_moves) }
+
+pub const kite_code = "made-50-BwABAAAAEyAAATQyAABTUAAABQAAAAQAAABAAAAy_kn_S2l0ZQ17f723db"
+
+pub fn finished(draft: Draft) -> Made { Made.finish(draft) else panic("it has a flaw") }

@@ -1,0 +1,33 @@
+// A pond that was made by hand, and has been finished.
+import ../rules/flaw { flaw_in }
+import ./draft { Draft }
+import ./level { Level }
+
+pub type Made { pub readonly draft: Draft }
+  claim is_finished(@draft)
+
+fn is_finished(draft: Draft) -> Bool {
+  draft.name == draft.title() and flaw_in(draft.puzzle()) is none
+}
+
+// It's none unless finishing a draft could give just this.
+pub fn Made.of(draft: Draft) -> Made? {
+  if is_finished(draft) { Made { draft } } else { none }
+}
+
+// It's none if the draft has a flaw.
+pub fn Made.finish(draft: Draft) -> Made? {
+  var titled = copy draft
+  titled.rename(draft.title())
+  Made.of(titled)
+}
+
+pub fn Made.level(self) -> Level {
+  strokes = @draft.puzzle().paddles().size.with_noun("stroke", "strokes")
+  Level {
+    name: @draft.name,
+    advice: "Its maker mends this pond in {strokes}.",
+    solution: @draft.moves,
+    drawing: @draft.picture.letters(),
+  }
+}
