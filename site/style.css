@@ -80,6 +80,10 @@ main h2 {
   font-family: var(--font-heading);
   font-size: 2.1rem;
   font-weight: 500;
+
+  /* A made pond's name may be one long word, in any script. */
+  overflow-wrap: anywhere;
+  text-align: left;
 }
 
 .caption {

@@ -29,7 +29,7 @@ view Page() {
       <PondCanvas/>
       <hgroup>
         <p class="caption">{session.place.caption()}</p>
-        <h2>{session.level.name}</h2>
+        <h2 dir="auto">{session.level.name}</h2>
       </hgroup>
       <p class="advice">{session.level.advice}</p>
       <Pictures/>

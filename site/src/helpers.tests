@@ -2,8 +2,8 @@
 import test_tabs { BrowserTab, TestColor, becomes_true, css, open_blank_tab, wait }
 
 // Frames are slow in a test's browser, and nothing that's tested depends on how many there are.
-pub fn open_pond(address: Str = "/", width: Int = 1280, height: Int = 800) -> BrowserTab {
-  tab = open_blank_tab()
+pub fn open_pond(address: Str = "/", width: Int = 1280, height: Int = 800, browser: Str = "tab") -> BrowserTab {
+  tab = open_blank_tab(browser: browser)
   tab.resize(width, height)
   tab.set_frame_rate(5)
   tab.visit(address)

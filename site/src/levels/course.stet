@@ -3,6 +3,7 @@ import ../rules/game { Game, plays_through }
 import ./eddies
 import ./level { Level }
 import ./millrace
+import ./place { Place }
 import ./ripples
 
 pub const levels: List<Level> = ripples.levels + eddies.levels + millrace.levels
@@ -11,17 +12,20 @@ pub const levels: List<Level> = ripples.levels + eddies.levels + millrace.levels
 const are_playable: Bool = levels.all(level => plays_through(level.puzzle()))
 claim are_playable
 
-// The numbered pond that `game` has won, if any.
-pub fn level_won_by(game: Game) -> Level? {
+// The numbered pond that `game` has won, if any, when it's played at `place`.
+pub fn level_won_by(game: Game, place: Place) -> Level? {
+  // A made pond wins no numbered one, though it may be an exact copy.
+  claim if place is not :numbered(_) { result is none }
+
   claim if result is some(level) {
     game.standing().is_won() and levels.has(level) and level.puzzle() == game.puzzle
   }
 
-  claim if result is none and game.standing().is_won() {
+  claim if result is none and place is :numbered(_) and game.standing().is_won() {
     every level in levels { level.puzzle() != game.puzzle }
   }
 
-  if game.verdict() != :solved { return none }
+  if place is not :numbered(_) or game.verdict() != :solved { return none }
   levels.first_where(level => level.puzzle() == game.puzzle)
 }
 

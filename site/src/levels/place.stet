@@ -1,15 +1,18 @@
 // Which pond is being played, and how that's written in the page's address.
 import ./course
 import ./level { Level }
+import ./made { Made }
+import ./made_code
 import ./wild { Seed, Weather, wild_level }
 
-pub type Place = numbered(Int) | wild(weather: Weather, seed: Seed)
+pub type Place = numbered(Int) | wild(weather: Weather, seed: Seed) | made(Made)
 
-// Reads "7" or "gust-1234".
+// Reads "7", "gust-1234" or the code of a made pond.
 pub fn Place.parse(text: Str) -> Place? {
   // No address leads past either end of the course.
   claim if result is some(:numbered(number)) { 1 <= number <= course.levels.size }
 
+  if text.starts_with(made_code.prefix) { return :made(try made_code.made_from(text)) }
   if text.cut('-') is (name, some(seed)) {
     return :wild(try Weather.from_name(name), try seed.parse_digits(10))
   }
@@ -23,6 +26,7 @@ pub fn Place.code(self) -> Text {
   match self {
     :numbered(number) => "{number}"
     :wild(weather, seed) => "{weather.name}-{seed}"
+    :made(made) => made_code.code_of(made)
   }
 }
 
@@ -36,6 +40,7 @@ pub fn Place.level(self) -> Level {
   match self {
     :numbered(number) => course.levels[number - 1]
     :wild(weather, seed) => wild_level(weather, seed)
+    :made(made) => made.level()
   }
 }
 
@@ -43,5 +48,6 @@ pub fn Place.caption(self) -> Text {
   match self {
     :numbered(number) => "Pond {number} of {course.levels.size}"
     :wild(_, seed) => "Wild water, no. {seed}"
+    :made(_) => "Made by hand"
   }
 }

@@ -7,11 +7,12 @@ import ../rules/game { Game }
 import ../rules/puzzle { Puzzle }
 import ../rules/water { Move }
 
-// Of two wild ponds, the one that changed later has the higher `serial`. A clock would be simpler,
+// Of two wild or made ponds, the one that changed later has the higher `serial`. A clock would be simpler,
 // but can be set back.
 data Kept { moves: List<Move>, serial: Int = 0 }
 Kept is Json { is_saved = true }
 
+// Made ponds count as wild ones here. Their codes hold all that they can differ in.
 const wild_limit = 20
 const wild_prefix = "eddies-moves/wild/"
 
@@ -23,7 +24,7 @@ live refused = storage.slot<Text>("eddies-refused", "")
 fn key_of(place: Place) -> Text {
   match place {
     :numbered(_) => "eddies-moves/drawn/{place.level().name}"
-    :wild(_, _) => "{wild_prefix}{place.code()}"
+    :wild(_, _) | :made(_) => "{wild_prefix}{place.code()}"
   }
 }
 
@@ -49,7 +50,7 @@ pub fn game_at(place: Place, puzzle: Puzzle) -> Game {
 pub fn keep(place: Place, game: Game) {
   key = key_of(place)
   if game.moves.is_empty() or game.verdict() == :solved { return forget(key) }
-  others = if place is :wild(_, _) { wild_ponds_besides(key) } else { [] }
+  others = if place is :numbered(_) { [] } else { wild_ponds_besides(key) }
   text = json.encode(Kept { moves: game.moves, serial: next_serial(others) })
   if Storage.set(:local, key, text) {
     for other in crowded_out(others) { forget(other.key) }

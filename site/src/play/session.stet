@@ -116,7 +116,7 @@ fn play(move: Move) {
   @hint = none
   if not @sizes_left.has(@paddle.size) { choose_next_size() }
   kept.keep(@place, @game)
-  if course.level_won_by(@game) is some(won) { progress.record_solved(won) }
+  if course.level_won_by(@game, @place) is some(won) { progress.record_solved(won) }
 }
 
 // Hands back the paddle of the stroke that's undone, since that's the one to try again with.

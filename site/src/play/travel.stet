@@ -28,11 +28,15 @@ pub fn go_wild(weather: Weather) {
 // Once all of the numbered ponds are solved, there's still wild water.
 pub fn go_to_next() {
   match session.place {
-    :numbered(number) if progress.next_unsolved(number) is some(next) =>
-      router.push(link_to(:numbered(next)))
-    :numbered(_) => go_wild(:gust)
+    :numbered(number) => go_to_unsolved(number)
+    :made(_) => go_to_unsolved(0)
     :wild(weather, _) => go_wild(weather)
   }
+}
+
+fn go_to_unsolved(after: Int) {
+  next = progress.next_unsolved(after) else return go_wild(:gust)
+  router.push(link_to(:numbered(next)))
 }
 
 pub action copy_link() {

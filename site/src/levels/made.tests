@@ -1,0 +1,112 @@
+import json
+import test_tabs { BrowserTab, css }
+import ../helpers { follow_hints, open_pond, painted_leaves, status, stroke_at, tiles }
+import ./course
+import ./helpers as drafts { drafted, finished, kite, kite_code, kite_moves, kite_picture }
+import ./level { clockwise }
+import ./made_code { code_of }
+
+with test_tabs
+
+const won = "The water is still, and the picture is whole."
+
+fn link_to(draft: Draft) -> Text { "/?pond={code_of(finished(draft))}" }
+
+fn make_first_stroke(tab: BrowserTab) {
+  tab.click("3 by 3 paddle, 1 left")
+  tab.click("Counterclockwise")
+  stroke_at(tab, 3, 2, 2)
+}
+
+test "the kite's link opens it in a browser with nothing saved, and it plays like any other" {
+  set_time_limit(120s)
+  tab = open_pond("/?pond={kite_code}")
+  expect tab.texts(css("hgroup > *")) == ["Made by hand", "Kite"]
+  expect tab.texts(css("[aria-label=Paddle] button")) == ["3×3 1 left", "4×4 1 left"]
+  expect tiles(tab, "#target", 7) == kite_picture
+  expect painted_leaves(tab, 7) == "...WG.. ..ROG.. .RVGGO. ...RV.. ...V... ...W... ..W...."
+  expect status(tab) == "Calm water, with 8 leaves out of place."
+  expect tab.stored_keys(:local).is_empty()
+  make_first_stroke(tab)
+  tab.click("Drift")
+  tab.reload()
+  expect status(tab) == "Calm water, with 7 leaves out of place."
+  expect tab.address() == "/?pond={kite_code}"
+  stroke_at(tab, 4, 1, 0)
+  expect status(tab) == won
+  tab.click("Restart")
+  make_first_stroke(tab)
+  tab.click("Clockwise")
+  stroke_at(tab, 4, 1, 0)
+  expect status(tab) == "The water is still, with 9 leaves out of place."
+}
+
+test "winning an exact copy of a drawn pond leaves that pond's moves and mark alone" {
+  set_time_limit(120s)
+  tab = open_pond("/?pond=1")
+  stroke_at(tab, 3, 0, 0)
+  tab.visit(link_to(drafted("Heart", course.levels[0].drawing, [clockwise(3, 4, 4)])))
+  expect status(tab) == "Calm water, with 4 leaves out of place." and tab.is_disabled("Undo")
+  stroke_at(tab, 3, 4, 4)
+  expect status(tab) == won
+  tab.click("Ponds")
+  expect tab.is_visible("0 of 15 solved. Play them in any order.")
+  tab.click("Close")
+  tab.click("Next pond")
+  expect tab.address() == "/?pond=1"
+  expect status(tab) == "The water is still, with 8 leaves out of place."
+}
+
+test "a made pond leads to the first unsolved drawn pond, or else a gust" {
+  set_time_limit(120s)
+  (solved, next) = each((2, "/?pond=3"), (15, "/?pond=gust-"))
+  tab = open_pond("/?pond={kite_code}")
+  names = course.levels[..solved].map(level => level.name)
+  tab.store(:local, "eddies-progress", json.fill(`{"solved": ?}`, names))
+  tab.set_reduced_motion(true)
+  follow_hints(tab)
+  expect status(tab) == won
+  tab.click("Next pond")
+  expect tab.address().starts_with(next)
+}
+
+test "made ponds that differ in name, picture or moves keep separate games" {
+  set_time_limit(120s)
+  tab = open_pond("/?pond={kite_code}")
+  make_first_stroke(tab)
+  for other in [
+    kite(name: "kite"),
+    drafted("Kite", kite_picture.replace("..W....", "..W...V"), kite_moves),
+    drafted("Kite", kite_picture, kite_moves.filter(move => move != :drift)),
+  ] {
+    tab.visit(link_to(other))
+    expect tab.is_visible("Made by hand") and tab.is_disabled("Undo")
+  }
+
+  tab.visit("/?pond={kite_code}")
+  expect status(tab) == "2 eddies will turn on your next move."
+}
+
+test "a name is shown as plain text, and a damaged code gets the notice" {
+  set_time_limit(120s)
+  name = "<b>Змей</b> & 凧?"
+  link = link_to(kite(name: name))
+  tab = open_pond(link)
+  expect tab.texts(css("main h2")) == [name] and tab.count(css("main h2 *")) == 0
+  expect tab.title() == "{name} · Eddies of Eddies"
+  for damaged in ["/?pond=m", link[..link.size - 1], "{link}0", link.replace("BwAB", "BwAC")] {
+    tab.visit(damaged)
+    expect tab.address() == "/?pond=1"
+    expect tab.is_visible("That link names no pond, so here is another.")
+  }
+}
+
+test "the widest names fit on each kind of screen" {
+  set_time_limit(120s)
+  (width, height) = each((320, 568), (640, 360), (1366, 650))
+  tab = open_pond(width: width, height: height)
+  for letter in ["🍁", "W"] {
+    tab.visit(link_to(kite(name: letter.repeat(20))))
+    expect not tab.overflows_horizontally(css("html, hgroup, h2"))
+  }
+}
