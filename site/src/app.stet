@@ -12,6 +12,7 @@ import ./views/pictures { Pictures }
 import ./views/pond_canvas { PondCanvas }
 import ./views/pond_list { PondList }
 import ./views/status { Status }
+import ./views/workshop { Workshop }
 
 // Whatever the handler, a pond is saved as solved only when it has just judged a game on that very
 // pond to be won.
@@ -22,31 +23,35 @@ type Overlay = ponds | help
 var overlay: Overlay? = none
 
 view Page() {
-  <title>"{session.level.name} · Eddies of Eddies"</title>
-  <div class="millpond dark" on.keydown={keys.press(event)}>
+  <div class="millpond dark" on.keydown={if not travel.is_in_workshop { keys.press(event) }}>
     <Masthead/>
-    <main>
-      <PondCanvas/>
-      <hgroup>
-        <p class="caption">{session.place.caption()}</p>
-        <h2 dir="auto">{session.level.name}</h2>
-      </hgroup>
-      <p class="advice">{session.level.advice}</p>
-      <Pictures/>
-      <div class="controls">
-        <PaddlePicker/>
-        <SpinPicker/>
-        <Tools/>
-        <Status/>
-        <p class="tip">
-          "Click to stroke. Right-click or " <kbd>"S"</kbd> " switches the spin."
-        </p>
-      </div>
-    </main>
+    if travel.is_in_workshop { <Workshop/> } else { <Play/> }
     if @overlay == :ponds { <PondList on.close={@overlay = none}/> }
     if @overlay == :help { <Help on.close={@overlay = none}/> }
     <toasts.ToastList/>
   </div>
+}
+
+view Play() {
+  <title>"{session.level.name} · Eddies of Eddies"</title>
+  <main>
+    <PondCanvas/>
+    <hgroup>
+      <p class="caption">{session.place.caption()}</p>
+      <h2 dir="auto">{session.level.name}</h2>
+    </hgroup>
+    <p class="advice">{session.level.advice}</p>
+    <Pictures/>
+    <div class="controls">
+      <PaddlePicker/>
+      <SpinPicker/>
+      <Tools/>
+      <Status/>
+      <p class="tip">
+        "Click to stroke. Right-click or " <kbd>"S"</kbd> " switches the spin."
+      </p>
+    </div>
+  </main>
 }
 
 view Masthead() {
@@ -60,10 +65,17 @@ view Masthead() {
       <Icon name={icons.circle_help}/>
       <span class="wide-only">"How to play"</span>
     </button>
-    <button class="ghost" aria-label="Copy link" on.click={travel.copy_link()}>
-      <Icon name={icons.link}/>
-      <span class="wide-only">"Copy link"</span>
-    </button>
+    if travel.is_in_workshop {
+      <a class="button ghost" aria-label="Back to play" href={travel.link_to(session.place)}>
+        <Icon name={icons.arrow_left}/>
+        <span class="wide-only">"Back to play"</span>
+      </a>
+    } else {
+      <button class="ghost" aria-label="Copy link" on.click={travel.copy_link()}>
+        <Icon name={icons.link}/>
+        <span class="wide-only">"Copy link"</span>
+      </button>
+    }
     <button
       class="ghost icon"
       aria-label={if preferences.has_sound { "Turn sound off" } else { "Turn sound on" }}

@@ -31,6 +31,20 @@ pub fn stroke_at(tab: BrowserTab, size: Int, left: Int, top: Int, side: Int = 7)
   let_water_rest(tab)
 }
 
+pub fn open_workshop(width: Int = 1280, height: Int = 800) -> BrowserTab {
+  open_pond("/?workshop", width: width, height: height)
+}
+
+// The picture that's on the workshop's canvas.
+pub fn draft_picture(tab: BrowserTab, side: Int = 7) -> Text {
+  wait(400ms)
+  painted_leaves(tab, side)
+}
+
+pub fn paint_cell(tab: BrowserTab, column: Int, row: Int, side: Int = 7) {
+  stroke_at(tab, 1, column, row, side: side)
+}
+
 pub fn let_water_rest(tab: BrowserTab) {
   expect becomes_true(30s, () => tab.attribute(css("#pond"), "aria-busy") != "true")
 }

@@ -21,7 +21,7 @@ pub type Draft {
 }
   claim is_within_limits(@picture, @moves)
 
-Draft is Json
+pub Draft is Json
 
 fn is_within_limits(picture: Picture, moves: [Move]) -> Bool {
   sides.has(picture.side())

@@ -3,7 +3,7 @@ import browser
 import math { tau }
 import ../play/layout { Point, middle_of }
 import ../play/motion { Turn }
-import ../rules/whirlpool { Whirlpool }
+import ../rules/whirlpool { Cell, Whirlpool }
 import ./sprites { angle_of }
 
 const foam = "#b8f1f5"
@@ -35,6 +35,12 @@ pub fn paint_hint(pen: CanvasRenderingContext2D, stroke: Whirlpool, time: F64) {
   pen.begin_path()
   pen.round_rect(F64(stroke.left) - 0.07, F64(stroke.top) - 0.07, width, width, 0.4)
   stroke_with_edge(pen, sunlight, 0.1 + 0.02 * (time * 3.0).sin())
+}
+
+pub fn paint_brush(pen: CanvasRenderingContext2D, cell: Cell) {
+  pen.begin_path()
+  pen.round_rect(F64(cell.column) + 0.02, F64(cell.row) + 0.02, 0.96, 0.96, 0.18)
+  stroke_with_edge(pen, "white", 0.05)
 }
 
 // Where a stroke that hasn't been made yet would leave an eddy.

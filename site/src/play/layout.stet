@@ -1,5 +1,5 @@
 // Where the grid lies on the pond's canvas, and which square a point on it picks.
-import ../rules/whirlpool { Spin, Whirlpool, smallest_size }
+import ../rules/whirlpool { Cell, Spin, Whirlpool, smallest_size }
 
 // The share of the canvas's width that lies outside the grid, on each side.
 const bank_share = 0.065
@@ -33,4 +33,24 @@ pub fn stroke_near(point: Point, size: Int, spin: Spin, side: Int) -> Whirlpool 
   left = (point.x - half).round().to_int_clamped(0, side - size)
   top = (point.y - half).round().to_int_clamped(0, side - size)
   Whirlpool { left, top, size, spin }
+}
+
+// It's none on the bank.
+pub fn cell_at(point: Point, side: Int) -> Cell? {
+  claim if result is some(cell) { cell.is_within(side) }
+
+  cell = Cell { column: try point.x.floor().to_int(), row: try point.y.floor().to_int() }
+  if cell.is_within(side) { cell } else { none }
+}
+
+// The cells on a straight line, since a quick drag crosses several between one event and the next.
+pub fn cells_along(from: Point, to: Point, side: Int) -> List<Cell> {
+  (across, down) = (to.x - from.x, to.y - from.y)
+  steps = (across.hypot(down) * 4.0).ceil().to_int_clamped(1, 1000)
+  points = List.filled_by(steps + 1, step => {
+    share = F64(step) / F64(steps)
+    Point { x: from.x + across * share, y: from.y + down * share }
+  })
+
+  Set.of(points.filter_map(point => cell_at(point, side))).keys()
 }

@@ -7,9 +7,14 @@ import ../levels/wild { Weather }
 import ./progress
 import ./session
 
+pub const workshop_link: Href = "?workshop"
+
+pub live is_in_workshop = router.query("workshop") is not none
+
 task follow_address {
   restart on router.url
 
+  if @is_in_workshop { return }
   code = router.query("pond") else ""
   if Place.parse(code) is some(place) {
     if place != session.place { session.open(place) }

@@ -1,3 +1,12 @@
+.summary {
+  display: flex;
+  align-items: center;
+  justify-content: space-between;
+  gap: 0.75rem;
+}
+
+.summary a { flex: none }
+
 h3 {
   margin: 0.5rem 0 0;
   font-family: var(--font-heading);

@@ -12,9 +12,15 @@ import ./mosaic { Mosaic }
 pub view PondList(on.close) {
   <dialog.Dialog class="pond-list" aria-label="Ponds" on.close={on.close()}>
     <DialogHeader title="Ponds" on.close={on.close()}/>
-    <p class="muted">
-      "{progress.solved_count} of {course.levels.size} solved. Play them in any order."
-    </p>
+    <div class="summary">
+      <p class="muted">
+        "{progress.solved_count} of {course.levels.size} solved. Play them in any order."
+      </p>
+      <a class="button primary" href={travel.workshop_link} on.click={on.close()}>
+        <Icon name={icons.paintbrush}/>
+        "Make a pond"
+      </a>
+    </div>
     for chapter in course.chapters {
       <h3>{chapter.title}</h3>
       <div class="ponds">
@@ -49,7 +55,7 @@ view PondLink(number: Int, on.choose) {
   <a
     href={travel.link_to(place)}
     aria-label="{number}. {level.name}{if is_solved { ", solved" } else { "" }}"
-    aria-current={if place == session.place { "page" }}
+    aria-current={if place == session.place and not travel.is_in_workshop { "page" }}
     class.solved={is_solved}
     on.click={on.choose()}
   >

@@ -1,0 +1,130 @@
+import test_tabs { BrowserTab, css, role }
+import ../helpers {
+  aim_at, draft_picture, open_pond, open_workshop, paint_cell, pixels, status, stroke_at,
+}
+
+with test_tabs
+
+// The picture that has these rows at its top, and is green below.
+fn topped(rows: Str, side: Int = 7) -> Text {
+  given = rows.words().list()
+  List.filled_by(side, at => "{given.get(at) else ""}".pad_end(side, fill: '.')).join(" ")
+}
+
+test "the list of ponds opens the workshop, and the game waits behind it" {
+  set_time_limit(120s)
+  tab = open_pond("/?pond=3")
+  stroke_at(tab, 3, 0, 0)
+  tab.click("Ponds")
+  tab.click("Make a pond")
+  expect draft_picture(tab) == topped("") and tab.is_disabled("Undo")
+  for key in ["d", "z", "r"] { tab.press(key) }
+  if each(false, true) { tab.back() } else { tab.click("Back to play") }
+  expect tab.address() == "/?pond=3" and status(tab) == "2 eddies will turn on your next move."
+}
+
+test "a quick drag paints every cell that it crosses, and is undone at once" {
+  set_time_limit(120s)
+  tab = open_workshop()
+  paint_cell(tab, 0, 0)
+  tab.click("Paint violet")
+  aim_at(tab, 1, 0, 0)
+  tab.pointer_down()
+  for (column, row) in [(6, 0), (9, 0), (9, 2), (5, 2)] { aim_at(tab, 1, column, row) }
+  tab.pointer_up()
+  aim_at(tab, 1, 3, 3)
+  tab.right_click(css("#pond"))
+  expect draft_picture(tab) == topped("VVVVVVV . .....VV")
+
+  // Painting a cell as it already is isn't a step.
+  paint_cell(tab, 1, 0)
+  tab.click("Undo")
+  expect draft_picture(tab) == topped("R")
+  tab.click("Undo")
+  expect draft_picture(tab) == topped("") and tab.is_disabled("Undo")
+}
+
+fn touch(tab: BrowserTab, cells: F64) -> F64 {
+  pixels(tab.bounding_box(css("#pond")).width, 7, cells)
+}
+
+test "a finger paints, and a second one doesn't" {
+  tab = open_workshop(width: 320, height: 568)
+  tab.tap("Paint gold")
+  tab.finger_down(css("#pond"), touch(tab, 0.5), touch(tab, 0.5))
+  tab.finger_down(css("#pond"), touch(tab, 5.5), touch(tab, 5.5), finger: 2)
+  tab.finger_move(css("#pond"), touch(tab, 5.5), touch(tab, 4.5), finger: 2)
+  tab.finger_move(css("#pond"), touch(tab, 2.5), touch(tab, 0.5))
+  tab.cancel_touch()
+  tab.finger_down(css("#pond"), touch(tab, 0.5), touch(tab, 1.5))
+  tab.finger_up()
+  expect draft_picture(tab) == topped("GGG G")
+}
+
+test "Undo takes back a change of size or a Clear, and otherwise leaves the name" {
+  set_time_limit(120s)
+  tab = open_workshop()
+  tab.click("8 by 8 pond")
+  paint_cell(tab, 7, 0, side: 8)
+  tab.click("7 by 7 pond")
+  tab.type("Name", "Dot")
+  expect draft_picture(tab) == topped("")
+  tab.click("Undo")
+  tab.click("Clear")
+  expect draft_picture(tab) == topped("") and tab.value("Name") == ""
+  tab.click("Undo")
+  expect draft_picture(tab, side: 8) == topped(".......R", side: 8) and tab.value("Name") == "Dot"
+  tab.click("Undo")
+  expect draft_picture(tab, side: 8) == topped("", side: 8) and tab.value("Name") == "Dot"
+}
+
+test "the name's field takes twenty code points and no more" {
+  tab = open_workshop()
+  for count in [20, 21] {
+    tab.type("Name", "🍁".repeat(count))
+    expect tab.value("Name") == "🍁".repeat(20)
+  }
+}
+
+test "the draft outlasts a reload, and opens blank if it can't be read" {
+  set_time_limit(120s)
+  tab = open_workshop()
+  paint_cell(tab, 1, 0)
+  tab.type("Name", "Dot")
+  tab.reload()
+  expect draft_picture(tab) == topped(".R") and tab.value("Name") == "Dot"
+  good = tab.stored(:local, "eddies-draft") else ""
+  stroke = `{"stroke":{"left":5,"top":0,"size":3,"spin":"clockwise"}}`
+  for text in [
+    good[..20],
+    good.replace(`"red"`, `"blue"`),
+    good.replace(`"red",`, ""),
+    good.replace("Dot", "a".repeat(21)),
+    good.replace(`"moves":[]`, "\"moves\":[{stroke}]"),
+    `{"name":"Dot","picture":{"rows":[]},"moves":[]}`,
+  ] {
+    tab.store(:local, "eddies-draft", text, is_heard: false)
+    tab.reload()
+    expect tab.value("Name") == "" and tab.is_disabled("Clear")
+  }
+
+  paint_cell(tab, 0, 0)
+  tab.reload()
+  expect draft_picture(tab) == topped("R")
+}
+
+test "two tabs share the draft, and Undo in one can't erase what the other has done" {
+  (first, second) = (open_workshop(), open_workshop())
+  paint_cell(first, 0, 0)
+  paint_cell(second, 1, 0)
+  expect draft_picture(first) == topped("RR") and first.is_disabled("Undo")
+}
+
+test "if the draft can't be saved, there's a warning, and the work goes on" {
+  tab = open_workshop()
+  tab.set_storage_full(true)
+  for column in 0..3 { paint_cell(tab, column, 0) }
+  tab.click("Undo")
+  expect draft_picture(tab) == topped("RR")
+  expect tab.texts(role(:alert)) == ["Your changes couldn't be saved on this device. Dismiss"]
+}

@@ -1,0 +1,72 @@
+/* The workshop is laid out as the game is, in style.css, but for what's here. */
+.workshop {
+  grid-template:
+    "pond title title" auto
+    "pond advice advice" auto
+    "pond start moves" auto
+    "pond controls controls" 1fr
+    / calc(var(--pond-width) + 1.25rem) 10rem 12rem;
+  column-gap: 1rem;
+}
+
+.workshop :global(#pond) { width: var(--pond-width) }
+
+.naming {
+  grid-area: title;
+  display: grid;
+  grid-template-columns: minmax(0, 1fr) 7rem;
+  gap: 0.3rem 0.75rem;
+  align-content: start;
+  align-items: center;
+}
+
+.naming h2 {
+  grid-column: 1 / -1;
+  font: 0.75rem / 1.5 var(--font-sans);
+  letter-spacing: 0.12em;
+}
+
+.naming input {
+  width: 100%;
+  min-height: 2.8rem;
+  font-family: var(--font-heading);
+  font-size: 1.4rem;
+}
+
+.sides { display: block }
+
+.advice { margin-top: 0 }
+
+.palette svg {
+  width: 1.9rem;
+  height: 1.9rem;
+}
+
+.palette button[aria-pressed="true"] { box-shadow: inset 0 0 0 2px var(--sunlight) }
+
+@media (orientation: portrait) and (max-width: 64rem), (max-width: 48rem), (max-height: 34rem) {
+  .workshop {
+    grid-template:
+      "title start" auto
+      "advice advice" auto
+      "pond pond" auto
+      "controls controls" auto
+      "moves moves" auto
+      / minmax(0, 1fr) 6.25rem;
+    column-gap: 0.75rem;
+  }
+
+  .workshop :global(#pond) { width: 100% }
+
+  .naming { grid-template-columns: minmax(0, 1fr) }
+
+  .naming h2 { font-size: 0.65rem }
+
+  .naming input { font-size: 1.15rem }
+
+  .palette { grid-column: span 2 }
+}
+
+@media (orientation: landscape) and (max-height: 34rem) and (min-width: 38rem) {
+  .workshop :global(#pond) { width: var(--pond-width) }
+}
