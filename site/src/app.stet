@@ -44,7 +44,11 @@ view Play() {
     <Pictures/>
     <div class="controls">
       <PaddlePicker/>
-      <SpinPicker/>
+      <SpinPicker
+        chosen={session.paddle.spin}
+        is_disabled={session.is_over}
+        on.choose={session.choose_spin(value)}
+      />
       <Tools/>
       <Status/>
       <p class="tip">

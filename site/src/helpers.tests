@@ -1,8 +1,16 @@
 // Ways to read the page back, as a player would see it.
+import json
 import test_tabs { BrowserTab, TestColor, becomes_true, css, open_blank_tab, wait }
+import ./levels/draft { Draft }
+import ./rules/water { Move }
 
 // Frames are slow in a test's browser, and nothing that's tested depends on how many there are.
-pub fn open_pond(address: Str = "/", width: Int = 1280, height: Int = 800, browser: Str = "tab") -> BrowserTab {
+pub fn open_pond(
+  address: Str = "/",
+  width: Int = 1280,
+  height: Int = 800,
+  browser: Str = "tab",
+) -> BrowserTab {
   tab = open_blank_tab(browser: browser)
   tab.resize(width, height)
   tab.set_frame_rate(5)
@@ -43,6 +51,20 @@ pub fn draft_picture(tab: BrowserTab, side: Int = 7) -> Text {
 
 pub fn paint_cell(tab: BrowserTab, column: Int, row: Int, side: Int = 7) {
   stroke_at(tab, 1, column, row, side: side)
+}
+
+pub fn add_move(tab: BrowserTab, move: Move, side: Int = 7) {
+  :stroke(stroke) = move else return tab.click("Add drift")
+  tab.click("{stroke.size} by {stroke.size} paddle")
+  tab.click(if stroke.spin == :clockwise { "Clockwise" } else { "Counterclockwise" })
+  stroke_at(tab, stroke.size, stroke.left, stroke.top, side: side)
+}
+
+// Opens the workshop on a draft that was saved earlier.
+pub fn open_draft(draft: Draft, width: Int = 1280, height: Int = 800) -> BrowserTab {
+  tab = open_workshop(width: width, height: height)
+  tab.store(:local, "eddies-draft", json.encode(draft))
+  tab
 }
 
 pub fn let_water_rest(tab: BrowserTab) {

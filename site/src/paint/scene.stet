@@ -71,11 +71,7 @@ fn Scene.paint_wanted_colors(self, pen: CanvasRenderingContext2D) {
 
 fn Scene.paint_next_move(self, pen: CanvasRenderingContext2D) {
   if @hint is some(:play(:stroke(hinted))) { swirls.paint_hint(pen, hinted, @time) }
-  if @aimed is some(stroke) {
-    for eddy in stroke.shed() { swirls.paint_future_eddy(pen, eddy) }
-    swirls.paint_stroke(pen, stroke, @time)
-  }
-
+  if @aimed is some(stroke) { swirls.paint_aim(pen, stroke, @time) }
   for label in @order_labels() { swirls.paint_label(pen, label.text, label.middle) }
 }
 

@@ -23,7 +23,8 @@ pub fn paint_waiting_eddy(pen: CanvasRenderingContext2D, eddy: Whirlpool, time: 
   paint_arrows(pen, eddy, F64(eddy.spin.sign()) * time * 0.9, foam, 0.045)
 }
 
-pub fn paint_stroke(pen: CanvasRenderingContext2D, stroke: Whirlpool, time: F64) {
+pub fn paint_aim(pen: CanvasRenderingContext2D, stroke: Whirlpool, time: F64) {
+  for eddy in stroke.shed() { paint_future_eddy(pen, eddy) }
   trace_square(pen, stroke)
   stroke_with_edge(pen, "white", 0.05)
   paint_arrows(pen, stroke, F64(stroke.spin.sign()) * time * 0.6, "white", 0.065)
@@ -44,7 +45,7 @@ pub fn paint_brush(pen: CanvasRenderingContext2D, cell: Cell) {
 }
 
 // Where a stroke that hasn't been made yet would leave an eddy.
-pub fn paint_future_eddy(pen: CanvasRenderingContext2D, eddy: Whirlpool) {
+fn paint_future_eddy(pen: CanvasRenderingContext2D, eddy: Whirlpool) {
   trace_square(pen, eddy)
   pen.set_line_dash([0.1, 0.13])
   stroke_with_edge(pen, foam, 0.025)

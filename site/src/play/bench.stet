@@ -2,7 +2,9 @@
 import storage
 import extra/undo
 import ../levels/draft { Draft }
+import ../rules/flaw { flaw_in }
 import ../rules/picture { Color }
+import ../rules/water { Move }
 import ../rules/whirlpool { Cell }
 
 // Typing isn't a step, so only a step that replaced the name brings one back.
@@ -18,6 +20,8 @@ var history = undo.History<Step>.new(max_steps: 1 << 50)
 var is_in_drag = false
 
 pub live draft = @saved.value
+pub live puzzle = @draft.puzzle()
+pub live flaw = flaw_in(@puzzle)
 pub live can_undo = @history.can_undo()
 
 fn forget_steps() {
@@ -56,6 +60,10 @@ pub fn rename(typed: Str) {
 }
 
 pub fn resize(side: Size) { change(it => it.resize(side)) }
+
+pub fn add(move: Move) { change(it => it.add(move)) }
+
+pub fn remove(at: Size) { change(it => it.remove(at)) }
 
 pub fn begin_drag() { @is_in_drag = false }
 

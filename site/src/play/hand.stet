@@ -1,11 +1,11 @@
 // What the maker is holding in the workshop, and where.
 import ../rules/picture { Color }
-import ../rules/whirlpool { Cell }
+import ../rules/whirlpool { Cell, Spin, Whirlpool }
 import ./bench
 import ./layout { Point, cell_at, cells_along }
 import ./paddle { Paddle }
 
-pub type Tool = brush(Color)
+pub type Tool = brush(Color) | paddle
 
 pub var tool = Tool.brush(:red)
 
@@ -21,7 +21,32 @@ pub live brushed: Cell? = if @tool is :brush(_) and @paddle.grip != :lifted {
   none
 }
 
+// The stroke that the maker is about to add.
+pub live aimed: Whirlpool? = if @tool == :paddle
+    and @paddle.grip != :lifted
+    and bench.draft.strokes_left() > 0 {
+  some(@paddle.stroke(@side))
+} else {
+  none
+}
+
 pub fn choose_color(color: Color) { @tool = :brush(color) }
+
+pub fn choose_size(size: Int) {
+  @tool = :paddle
+  @paddle.size = size
+}
+
+pub fn choose_spin(spin: Spin) { @paddle.spin = spin }
+
+pub fn flip_spin() { choose_spin(@paddle.spin.opposite()) }
+
+pub fn stroke() {
+  bench.add(:stroke(@aimed else return))
+
+  // A second tap or key press mustn't add another stroke on the same square.
+  if @paddle.grip == :placed { lift() }
+}
 
 pub fn lift() { @paddle.lift() }
 

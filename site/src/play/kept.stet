@@ -7,8 +7,8 @@ import ../rules/game { Game }
 import ../rules/puzzle { Puzzle }
 import ../rules/water { Move }
 
-// Of two wild or made ponds, the one that changed later has the higher `serial`. A clock would be simpler,
-// but can be set back.
+// Of two wild or made ponds, the one that changed later has the higher `serial`. A clock would be
+// simpler, but can be set back.
 data Kept { moves: List<Move>, serial: Int = 0 }
 Kept is Json { is_saved = true }
 

@@ -2,8 +2,10 @@
 import browser
 import router
 import widgets/toasts
+import ../levels/made { Made }
 import ../levels/place { Place }
 import ../levels/wild { Weather }
+import ./bench
 import ./progress
 import ./session
 
@@ -28,6 +30,14 @@ pub fn link_to(place: Place) -> Href { "?pond={place.code()}" }
 
 pub fn go_wild(weather: Weather) {
   router.push(link_to(:wild(weather, Random.below(1_000_000))))
+}
+
+pub fn finish_draft() {
+  made = Made.finish(bench.draft) else return
+
+  // The address wouldn't open this pond afresh if it's the one that was last played.
+  session.open(:made(made))
+  router.push(link_to(:made(made)))
 }
 
 // Once all of the numbered ponds are solved, there's still wild water.

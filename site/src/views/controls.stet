@@ -24,28 +24,28 @@ pub view PaddlePicker() {
   </div>
 }
 
-pub view SpinPicker() {
+pub view SpinPicker(chosen: Spin, is_disabled: Bool, on.choose: Spin) {
   <div class="picker" role="group" aria-label="Spin">
     <span>"Spin"</span>
     <div class="segmented">
-      <SpinButton spin={:clockwise} label="Clockwise"><Icon name={icons.rotate_cw}/></SpinButton>
-      <SpinButton spin={:counterclockwise} label="Counterclockwise">
-        <Icon name={icons.rotate_ccw}/>
-      </SpinButton>
+      for spin in Spin.all {
+        label = if spin == :clockwise { "Clockwise" } else { "Counterclockwise" }
+        <button
+          aria-label={label}
+          aria-pressed={spin == chosen}
+          disabled={is_disabled}
+          on.click={on.choose(spin)}
+        >
+          <SpinIcon spin={spin}/>
+          <span class="wide-only">{label}</span>
+        </button>
+      }
     </div>
   </div>
 }
 
-view SpinButton(spin: Spin, label: Str, children: view()) {
-  <button
-    aria-label={label}
-    aria-pressed={session.paddle.spin == spin}
-    disabled={session.is_over}
-    on.click={session.choose_spin(spin)}
-  >
-    children()
-    <span class="wide-only">{label}</span>
-  </button>
+pub view SpinIcon(spin: Spin) {
+  <Icon name={if spin == :clockwise { icons.rotate_cw } else { icons.rotate_ccw }}/>
 }
 
 pub view Tools() {

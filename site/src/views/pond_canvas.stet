@@ -1,6 +1,6 @@
 import browser
 import ../paint/scene { Scene }
-import ../play/paddle { only_aims }
+import ../play/paddle { is_plain_click, only_aims }
 import ../play/session
 import ../play/travel
 
@@ -43,14 +43,6 @@ pub view PondCanvas() {
     session.press_pond(event)
   }
 
-  // The second half of a double click isn't a stroke, and nor is a press that's dragged away.
-  // On a Mac, a click with Control held is a right click.
-  fn click(event: PointerEvent) {
-    is_on_pond = 0.0 <= event.x <= event.width and 0.0 <= event.y <= event.height
-    is_plain_click = event.click_count <= 1 and not event.ctrl
-    if is_on_pond and is_plain_click and not @is_by_touch { session.stroke() }
-  }
-
   fn confirm(event: KeyEvent) {
     event.prevent_default()
     if event.repeat { return }
@@ -68,7 +60,7 @@ pub view PondCanvas() {
     on.pointerdown={press(event)}
     on.pointermove={session.follow_pointer(event)}
     on.pointerleave={if session.paddle.grip == :hovering { session.lift_paddle() }}
-    on.click={click(event)}
+    on.click={if is_plain_click(event) and not @is_by_touch { session.stroke() }}
     on.contextmenu.prevent={if not @is_by_touch { session.flip_spin() }}
     on.keydown={if event.key is "Enter" | " " { confirm(event) }}
   ></canvas>

@@ -37,12 +37,36 @@
 
 .advice { margin-top: 0 }
 
+#start {
+  grid-area: start;
+  margin: 0;
+}
+
+#start figcaption {
+  margin-top: 0.4rem;
+  font-size: 0.875rem;
+  color: var(--foreground);
+}
+
+#start small {
+  display: block;
+  color: var(--muted-foreground);
+}
+
 .palette svg {
   width: 1.9rem;
   height: 1.9rem;
 }
 
-.palette button[aria-pressed="true"] { box-shadow: inset 0 0 0 2px var(--sunlight) }
+/* One of the colors and paddles is in hand. */
+.controls .picker button[aria-pressed="true"] { box-shadow: inset 0 0 0 2px var(--sunlight) }
+
+.tools .ready {
+  background: var(--primary);
+  color: var(--primary-foreground);
+}
+
+.standing { min-height: 4rem }
 
 @media (orientation: portrait) and (max-width: 64rem), (max-width: 48rem), (max-height: 34rem) {
   .workshop {
@@ -64,7 +88,19 @@
 
   .naming input { font-size: 1.15rem }
 
+  #start figcaption,
+  #start small {
+    margin-top: 0.15rem;
+    font-size: 0.7rem;
+    line-height: 1.15;
+  }
+
   .palette { grid-column: span 2 }
+
+  .standing {
+    order: 0;
+    min-height: 3.5rem;
+  }
 }
 
 @media (orientation: landscape) and (max-height: 34rem) and (min-width: 38rem) {

@@ -1,11 +1,24 @@
 // The screen on which a pond is made.
 import icons { Icon }
-import ../levels/draft { Draft, sides }
+import widgets/toasts
+import ../levels/draft { Draft, paddle_sizes, sides }
 import ../paint/species { species_of }
 import ../play/bench
 import ../play/hand
+import ../play/travel
 import ../rules/picture { Color }
+import ./controls { SpinPicker }
 import ./easel_canvas { EaselCanvas }
+import ./mosaic { Mosaic }
+import ./move_list { MoveList }
+
+live advice = if hand.tool != :paddle {
+  "Click or drag to paint the picture. Then pick a paddle, and add the strokes that solve it."
+} else if bench.draft.strokes_left() > 0 {
+  "Add the strokes that solve your pond, in order. The start is jumbled to match."
+} else {
+  "That's all four strokes. Remove one to add another."
+}
 
 pub view Workshop() {
   <title>"Workshop · Eddies of Eddies"</title>
@@ -16,11 +29,25 @@ pub view Workshop() {
       <NameField/>
       <SidePicker/>
     </div>
-    <p class="advice">"Paint the picture by clicking or dragging."</p>
+    <p class="advice">{@advice}</p>
+    <Start/>
     <div class="controls">
       <Palette/>
+      <PaddlePicker/>
+      <SpinPicker
+        chosen={hand.paddle.spin}
+        is_disabled={bench.draft.strokes_left() == 0}
+        on.choose={hand.choose_spin(value)}
+      />
       <Tools/>
+      <div class="standing" class.solved={bench.flaw is none}>
+        <p role="status">{bench.flaw?.message() else "This pond is ready to play."}</p>
+        <button class="primary" disabled={bench.flaw is not none} on.click={travel.finish_draft()}>
+          "Finish"
+        </button>
+      </div>
     </div>
+    <MoveList/>
   </main>
 }
 
@@ -40,19 +67,36 @@ view NameField() {
 }
 
 view SidePicker() {
+  fn resize(side: Size) {
+    if bench.draft.allows_side(side) {
+      bench.resize(side)
+    } else {
+      toasts.show("The pond can't shrink while a stroke covers its last column or row.")
+    }
+  }
+
   <div class="picker sides" role="group" aria-label="Size">
     <div class="segmented">
       for side in sides {
         <button
           aria-label="{side} by {side} pond"
           aria-pressed={side == bench.draft.side()}
-          on.click={bench.resize(side)}
+          on.click={resize(side)}
         >
           "{side}×{side}"
         </button>
       }
     </div>
   </div>
+}
+
+view Start() {
+  live misplaced = bench.puzzle.start.misplaced_count(bench.puzzle.target)
+
+  <figure id="start">
+    <Mosaic picture={bench.puzzle.start.picture()} label="The jumbled start"/>
+    <figcaption>"The start" <small>"{@misplaced} out of place"</small></figcaption>
+  </figure>
 }
 
 view Palette() {
@@ -77,8 +121,43 @@ view Palette() {
   </div>
 }
 
+view PaddlePicker() {
+  <div class="picker" role="group" aria-label="Paddle">
+    <span>"Paddle"</span>
+    <div class="segmented">
+      for size in paddle_sizes {
+        <button
+          aria-label="{size} by {size} paddle"
+          aria-pressed={hand.tool == :paddle and size == hand.paddle.size}
+          disabled={bench.draft.strokes_left() == 0}
+          on.click={hand.choose_size(size)}
+        >
+          "{size}×{size}"
+        </button>
+      }
+    </div>
+  </div>
+}
+
 view Tools() {
   <div class="tools">
+    <button
+      class.ready={hand.aimed is not none and hand.paddle.grip == :placed}
+      aria-label="Add stroke"
+      disabled={hand.aimed is none}
+      on.click={hand.stroke()}
+    >
+      <Icon name={icons.plus}/>
+      "Stroke"
+    </button>
+    <button
+      aria-label="Add drift"
+      disabled={not bench.draft.allows(:drift)}
+      on.click={bench.add(:drift)}
+    >
+      <Icon name={icons.plus}/>
+      "Drift"
+    </button>
     <button disabled={not bench.can_undo} on.click={bench.undo()}>
       <Icon name={icons.undo_2}/>
       "Undo"

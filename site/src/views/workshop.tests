@@ -1,0 +1,161 @@
+import test_tabs { BrowserTab, css }
+import ../helpers {
+  add_move, aim_at, draft_picture, follow_hints, let_water_rest, open_draft, open_workshop,
+  paint_cell, status, stroke_at, tiles,
+}
+import ../levels/helpers as drafts {
+  drafted, grown_kite, kite, kite_code, kite_moves, kite_picture, longest_moves,
+}
+import ../levels/level { clockwise }
+import ../rules/helpers as rules { drawing }
+
+with test_tabs
+
+const won = "The water is still, and the picture is whole."
+
+const kite_listed: List<Text> = [
+  "1 3×3 counterclockwise col 3, row 3",
+  "2 Drift",
+  "3 4×4 clockwise col 2, row 1",
+]
+
+fn start(tab: BrowserTab, side: Int = 7) -> (Text, Text) {
+  (tiles(tab, "#start", side), tab.texts(css("#start small")).join(""))
+}
+
+fn refusal(tab: BrowserTab) -> Text? {
+  if tab.is_disabled("Finish") { status(tab) } else { none }
+}
+
+test "Finish waits for a sound pond, and says what's wrong meanwhile" {
+  set_time_limit(120s)
+  tab = open_workshop()
+  expect refusal(tab) == "End with a stroke." and tab.is_disabled("Add drift")
+  add_move(tab, clockwise(3, 0, 0))
+  expect refusal(tab) == "The leaves already show the picture."
+  tab.click("Paint red")
+  paint_cell(tab, 0, 0)
+  expect start(tab) == ("....... R...... ....... ....... ....... ....... .......", "2 out of place")
+  expect refusal(tab) is none
+  add_move(tab, :drift)
+  expect refusal(tab) == "End with a stroke."
+  add_move(tab, clockwise(3, 4, 4))
+  expect refusal(tab) == "The picture is whole after move 2."
+  tab.click("Remove move 2")
+  tab.click("Finish")
+  expect tab.texts(css("main h2")) == ["Untitled"]
+  stroke_at(tab, 3, 0, 0)
+  tab.click("Drift")
+  let_water_rest(tab)
+  expect status(tab) == won and tab.is_visible("3 by 3 paddle, 1 left")
+
+  // The draft stays, and finishing it again opens it from its start.
+  tab.back()
+  tab.click("Finish")
+  expect status(tab) == "Calm water, with 2 leaves out of place."
+}
+
+test "the kite that's made by hand has the kite's link" {
+  set_time_limit(120s)
+  tab = open_workshop()
+  for row, colors in drawing(kite_picture).rows {
+    for column, color in colors {
+      if color == :green { continue }
+      tab.click("Paint {color.name}")
+      paint_cell(tab, column, row)
+    }
+  }
+
+  for move in kite_moves { add_move(tab, move) }
+  tab.type("Name", " Kite ")
+  expect start(tab) == ("...WG.. ..ROG.. .RVGGO. ...RV.. ...V... ...W... ..W....", "8 out of place")
+  tab.click("Finish")
+  expect tab.address() == "/?pond={kite_code}" and tab.is_visible("Made by hand")
+}
+
+test "the start follows the moves, and Undo brings back a move, a drag or a Clear" {
+  set_time_limit(120s)
+  tab = open_draft(kite())
+  tab.click("Remove move 2")
+  expect start(tab) == ("...GV.. ..RWO.. .RVVGO. ...GR.. ....G.. ...W... ..W....", "9 out of place")
+  tab.click("Undo")
+  tab.click("Remove move 1")
+  expect refusal(tab) == "Move 1 drifts on calm water."
+  tab.click("Undo")
+  tab.click("Paint violet")
+  aim_at(tab, 1, 0, 6)
+  tab.pointer_down()
+  for column in 1..7 { aim_at(tab, 1, column, 6) }
+  tab.pointer_up()
+  expect draft_picture(tab).ends_with(" VVVVVVV")
+  tab.click("Undo")
+  expect draft_picture(tab) == kite_picture
+  tab.click("Clear")
+  expect tab.count(css("#moves li")) == 0
+  tab.click("Undo")
+  tab.reload()
+  expect draft_picture(tab) == kite_picture and tab.value("Name") == "Kite"
+  expect tab.texts(css("#moves li")) == kite_listed
+}
+
+test "the largest pond takes no more moves, has a short link, and is won by the hints" {
+  set_time_limit(180s)
+  tab = open_draft(kite())
+  tab.set_reduced_motion(true)
+  tab.click("8 by 8 pond")
+  for _ in 0..3 { tab.click("Remove move 1") }
+  for move in longest_moves {
+    if move != :drift { expect tab.is_disabled("Add drift") }
+    add_move(tab, move, side: 8)
+  }
+
+  stroke_at(tab, 5, 1, 1, side: 8)
+  expect tab.count(css("#moves li")) == 13 and tab.is_disabled("3 by 3 paddle")
+  tab.click("7 by 7 pond")
+  expect tab.is_visible("The pond can't shrink while a stroke covers its last column or row.")
+  expect start(tab, side: 8)
+    == (
+      "O..V...R .W...G.. ....V..G .G.R..O. ...R.... W..G..V. ........ ...W....",
+      "25 out of place",
+    )
+  tab.type("Name", "🍁".repeat(20))
+  tab.click("Finish")
+  expect tab.texts(css("main h2")) == ["🍁".repeat(20)]
+  expect tab.address().size - "/?pond=".size <= 200
+  follow_hints(tab)
+  expect status(tab) == won
+}
+
+test "a finger only aims a stroke, which its button adds once" {
+  tab = open_workshop(width: 320, height: 568)
+  for target in ["5 by 5 paddle", css("#pond")] { tab.tap(target) }
+  expect tab.count(css("#moves li")) == 0
+  tab.tap("Add stroke")
+  expect tab.texts(css("#moves li")) == ["1 5×5 clockwise col 2, row 2"]
+  expect tab.is_disabled("Add stroke") and tab.texts(css("#start small")) == ["0 out of place"]
+}
+
+test "a right click switches the spin, and a double click adds one stroke" {
+  tab = open_workshop()
+  tab.click("3 by 3 paddle")
+  tab.right_click(css("#pond"))
+  tab.double_click(css("#pond"))
+  expect tab.texts(css("#moves li")) == ["1 3×3 counterclockwise col 3, row 3"]
+}
+
+test "on each kind of screen, nothing spills out of the workshop or moves its controls" {
+  set_time_limit(120s)
+  (width, height) = each((320, 568), (390, 780), (640, 360), (820, 1180), (1366, 650))
+  tab = open_draft(drafted("W".repeat(20), grown_kite, longest_moves), width: width, height: height)
+  expect not tab.overflows_horizontally(
+    css("html, main, figure, .picker, .tools, .tools button, #moves, li")
+  )
+  at_first = depth_of_controls(tab)
+  for control in ["Clear", "3 by 3 paddle"] { tab.tap(control) }
+  expect depth_of_controls(tab) == at_first
+}
+
+// A tap may scroll the page, so this is measured from the name.
+fn depth_of_controls(tab: BrowserTab) -> F64 {
+  tab.bounding_box(css(".controls")).y - tab.bounding_box("Name").y
+}
