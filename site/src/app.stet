@@ -6,6 +6,7 @@ import ./play/preferences
 import ./play/progress
 import ./play/session
 import ./play/travel
+import ./play/workshop_keys
 import ./views/controls { PaddlePicker, SpinPicker, Tools }
 import ./views/help { Help }
 import ./views/pictures { Pictures }
@@ -23,7 +24,10 @@ type Overlay = ponds | help
 var overlay: Overlay? = none
 
 view Page() {
-  <div class="millpond dark" on.keydown={if not travel.is_in_workshop { keys.press(event) }}>
+  <div
+    class="millpond dark"
+    on.keydown={if travel.is_in_workshop { workshop_keys.press(event) } else { keys.press(event) }}
+  >
     <Masthead/>
     if travel.is_in_workshop { <Workshop/> } else { <Play/> }
     if @overlay == :ponds { <PondList on.close={@overlay = none}/> }

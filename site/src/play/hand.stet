@@ -1,8 +1,9 @@
 // What the maker is holding in the workshop, and where.
+import ../levels/draft { paddle_sizes }
 import ../rules/picture { Color }
 import ../rules/whirlpool { Cell, Spin, Whirlpool }
 import ./bench
-import ./layout { Point, cell_at, cells_along }
+import ./layout { Point, cell_at, cells_along, next_cell_middle }
 import ./paddle { Paddle }
 
 pub type Tool = brush(Color) | paddle
@@ -32,9 +33,20 @@ pub live aimed: Whirlpool? = if @tool == :paddle
 
 pub fn choose_color(color: Color) { @tool = :brush(color) }
 
+pub fn choose_next_color() {
+  next = if @tool is :brush(color) { (Int(color) + 1) % Color.all.size } else { 0 }
+  choose_color(Color.all[next])
+}
+
 pub fn choose_size(size: Int) {
   @tool = :paddle
   @paddle.size = size
+}
+
+// The first press only takes up the paddle.
+pub fn choose_next_size() {
+  if @tool != :paddle { return choose_size(@paddle.size) }
+  choose_size(paddle_sizes.first_where(size => size > @paddle.size) else paddle_sizes[0])
 }
 
 pub fn choose_spin(spin: Spin) { @paddle.spin = spin }
@@ -49,6 +61,22 @@ pub fn stroke() {
 }
 
 pub fn lift() { @paddle.lift() }
+
+pub fn nudge(across: F64, down: F64) {
+  if @tool == :paddle {
+    @paddle.nudge(across, down, @side)
+  } else {
+    @paddle.point = next_cell_middle(@paddle.point, across, down, @side)
+    @paddle.grip = :placed
+  }
+}
+
+// Paints the cell or adds the stroke that's aimed at.
+pub fn confirm() {
+  if @brushed is none { return stroke() }
+  bench.begin_drag()
+  paint_from(@paddle.point)
+}
 
 pub fn press(event: PointerEvent) {
   @paddle.press(event, @side)

@@ -33,7 +33,7 @@ pub fn press(event: KeyEvent) {
   Window.focus("pond")
 }
 
-table arrow_step(key: Str) -> (F64, F64)? {
+pub table arrow_step(key: Str) -> (F64, F64)? {
   "ArrowLeft"  => some((-1.0, 0.0))
   "ArrowRight" => some((1.0, 0.0))
   "ArrowUp"    => some((0.0, -1.0))

@@ -43,6 +43,15 @@ pub fn cell_at(point: Point, side: Int) -> Cell? {
   if cell.is_within(side) { cell } else { none }
 }
 
+// The middle of the cell that's one step on from `point`, or as near as the bank allows.
+pub fn next_cell_middle(point: Point, across: F64, down: F64, side: Int) -> Point {
+  last = F64(side) - 0.5
+  Point {
+    x: (point.x.floor() + 0.5 + across).clamp(0.5, last),
+    y: (point.y.floor() + 0.5 + down).clamp(0.5, last),
+  }
+}
+
 // The cells on a straight line, since a quick drag crosses several between one event and the next.
 pub fn cells_along(from: Point, to: Point, side: Int) -> List<Cell> {
   (across, down) = (to.x - from.x, to.y - from.y)

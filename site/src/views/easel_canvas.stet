@@ -3,6 +3,7 @@ import ../paint/easel { Easel }
 import ../play/bench
 import ../play/hand
 import ../play/paddle { is_plain_click, only_aims }
+import ./pond_canvas { aim_in_words }
 
 fn animate(canvas: HTMLCanvasElement) {
   pen = canvas.get_context("2d") else return
@@ -43,11 +44,16 @@ pub view EaselCanvas() {
     hand.release()
   }
 
+  fn confirm(event: KeyEvent) {
+    event.prevent_default()
+    if not event.repeat { hand.confirm() }
+  }
+
   <canvas
     id="pond"
     class="playable"
     role="button"
-    aria-label="Your picture"
+    aria-label="Your picture. The arrow keys aim, and Enter paints or adds a stroke."
     tabindex="0"
     on.mount={await animate(element)}
     on.pointerdown={press(event)}
@@ -57,5 +63,13 @@ pub view EaselCanvas() {
     on.pointerleave={if hand.paddle.grip == :hovering { hand.lift() }}
     on.click={if is_plain_click(event) and not @is_by_touch { hand.stroke() }}
     on.contextmenu.prevent={if hand.tool == :paddle and not @is_by_touch { hand.flip_spin() }}
+    on.keydown={if event.key is "Enter" | " " { confirm(event) }}
   ></canvas>
+  <p id="aim" class="sr-only" aria-live="polite">
+    if hand.paddle.grip != :placed { return }
+    if hand.aimed is some(stroke) { {aim_in_words(stroke)} }
+    if hand.brushed is some(cell) {
+      "Column {cell.column + 1}, row {cell.row + 1} is {bench.draft.picture.color_at(cell).name}"
+    }
+  </p>
 }

@@ -2,6 +2,8 @@ import widgets/dialog
 import widgets/shortcuts
 import ../play/keys
 import ../play/layout { middle_of }
+import ../play/travel
+import ../play/workshop_keys
 import ../rules/water { Beat, Water }
 import ../rules/whirlpool { Whirlpool }
 import ./dialog_header { DialogHeader }
@@ -40,11 +42,19 @@ pub view Help(on.close) {
         " shows where the leaves would settle. A good stroke " "usually clears crosses from it."
       </li>
     </ul>
-    <p class="muted">
-      "Click to stroke, and right-click to switch the spin. With a finger, tap to aim and then "
-      "press Stroke or Lift. With the keyboard, the arrows aim, Enter strokes and Escape lifts."
-    </p>
-    <div class="keys wide-only"><shortcuts.Sheet commands={keys.commands}/></div>
+    if travel.is_in_workshop {
+      <p class="muted">
+        "In the workshop, pick a color to paint with, or a paddle to add a stroke. With a finger, tap "
+        "to aim the paddle and then press Stroke. With the keyboard, the arrows aim and Enter places."
+      </p>
+      <div class="keys wide-only"><shortcuts.Sheet commands={workshop_keys.commands}/></div>
+    } else {
+      <p class="muted">
+        "Click to stroke, and right-click to switch the spin. With a finger, tap to aim and then "
+        "press Stroke or Lift. With the keyboard, the arrows aim, Enter strokes and Escape lifts."
+      </p>
+      <div class="keys wide-only"><shortcuts.Sheet commands={keys.commands}/></div>
+    }
   </dialog.Dialog>
 }
 

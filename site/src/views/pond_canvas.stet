@@ -3,6 +3,7 @@ import ../paint/scene { Scene }
 import ../play/paddle { is_plain_click, only_aims }
 import ../play/session
 import ../play/travel
+import ../rules/whirlpool { Whirlpool }
 
 // A hidden tab gets no frames, and shouldn't skip ahead when it's shown again.
 const longest_frame_ms = 250.0
@@ -32,6 +33,11 @@ fn animate(canvas: HTMLCanvasElement) {
     session.let_time_pass(if is_still { 1.0 } else { seconds })
     scene_at(if is_still { 0.0 } else { now / 1000.0 }).paint(pen)
   }
+}
+
+pub fn aim_in_words(stroke: Whirlpool) -> Text {
+  "{stroke.size} by {stroke.size}, {stroke.spin.name}, "
+    + "from column {stroke.left + 1} and row {stroke.top + 1}"
 }
 
 pub view PondCanvas() {
@@ -65,9 +71,6 @@ pub view PondCanvas() {
     on.keydown={if event.key is "Enter" | " " { confirm(event) }}
   ></canvas>
   <p id="aim" class="sr-only" aria-live="polite">
-    if session.aimed is some(stroke) and session.paddle.grip == :placed {
-      "{stroke.size} by {stroke.size}, {stroke.spin.name}, "
-      "from column {stroke.left + 1} and row {stroke.top + 1}"
-    }
+    if session.aimed is some(stroke) and session.paddle.grip == :placed { {aim_in_words(stroke)} }
   </p>
 }

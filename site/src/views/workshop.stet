@@ -46,6 +46,17 @@ pub view Workshop() {
           "Finish"
         </button>
       </div>
+      <p class="tip">
+        "Arrows aim and "
+        <kbd>"Enter"</kbd>
+        " places. "
+        <kbd>"C"</kbd>
+        " color, "
+        <kbd>"P"</kbd>
+        " paddle, "
+        <kbd>"S"</kbd>
+        " spin."
+      </p>
     </div>
     <MoveList/>
   </main>

@@ -1,0 +1,47 @@
+import test_tabs { BrowserTab, css }
+import ../helpers { draft_picture, open_workshop, status }
+
+with test_tabs
+
+fn press_all(tab: BrowserTab, keys: Str) {
+  for key in keys.words() { tab.press(key) }
+}
+
+test "a pond can be made by the keys alone" {
+  set_time_limit(120s)
+  tab = open_workshop()
+  press_all(tab, "left left left left up up up enter right c space down enter z")
+  expect tab.texts(css("#aim")) == ["Column 2, row 2 is green"]
+  expect draft_picture(tab) == "RO..... ....... ....... ....... ....... ....... ......."
+  press_all(tab, "p p s right")
+  expect tab.texts(css("#aim")) == ["4 by 4, counterclockwise, from column 2 and row 1"]
+  press_all(tab, "enter enter d p p s left escape enter up enter")
+  expect tab.texts(css("#moves li"))
+    == ["1 4×4 counterclockwise col 2, row 1", "2 Drift", "3 3×3 clockwise col 2, row 1"]
+  tab.press_in("Remove move 3", "enter")
+  tab.press_in("Remove move 2", "enter")
+  expect tab.is_focused(css("#moves"))
+  tab.press_in("Finish", "enter")
+  expect tab.is_visible("4 by 4 paddle, 1 left") and status(tab).starts_with("Calm water")
+}
+
+test "the name's field keeps its own keys" {
+  tab = open_workshop()
+  press_all(tab, "up enter")
+  tab.focus("Name")
+  press_all(tab, "z p left c")
+  expect tab.value("Name") == "zcp" and tab.is_enabled("Undo")
+  expect tab.attribute("Paint red", "aria-pressed") == "true"
+}
+
+test "a brush in the last row outlasts a shrinking pond" {
+  tab = open_workshop()
+  tab.click("8 by 8 pond")
+  press_all(tab, "down down down down z enter up enter")
+  expect tab.texts(css("#aim")) == ["Column 4, row 7 is red"]
+}
+
+test "random clicks and keys never break the workshop" {
+  set_time_limit(120s)
+  open_workshop().run_random_steps(60)
+}
