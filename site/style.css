@@ -246,6 +246,11 @@ dialog {
   max-width: none;
 }
 
+dialog.confirm {
+  width: min(26rem, 100vw - 1.5rem);
+  overflow-wrap: anywhere;
+}
+
 .dialog-header {
   display: flex;
   align-items: center;

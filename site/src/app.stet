@@ -1,4 +1,5 @@
 import icons { Icon }
+import widgets/dialog
 import widgets/toasts
 import ./levels/course
 import ./play/keys
@@ -32,6 +33,7 @@ view Page() {
     if travel.is_in_workshop { <Workshop/> } else { <Play/> }
     if @overlay == :ponds { <PondList on.close={@overlay = none}/> }
     if @overlay == :help { <Help on.close={@overlay = none}/> }
+    <dialog.ConfirmDialog/>
     <toasts.ToastList/>
   </div>
 }

@@ -1,24 +1,19 @@
 // The half-played ponds, which the browser remembers. Each has its own key in storage, so that
 // damage to one, or a save from another tab, can't cost any other its moves.
 import json { Json }
-import storage
 import ../levels/place { Place }
 import ../rules/game { Game }
 import ../rules/puzzle { Puzzle }
 import ../rules/water { Move }
+import ./saving { forget, next_serial, save }
 
-// Of two wild or made ponds, the one that changed later has the higher `serial`. A clock would be
-// simpler, but can be set back.
+// Of two wild or made ponds, the one that changed later has the higher `serial`.
 data Kept { moves: List<Move>, serial: Int = 0 }
 Kept is Json { is_saved = true }
 
 // Made ponds count as wild ones here. Their codes hold all that they can differ in.
 const wild_limit = 20
 const wild_prefix = "eddies-moves/wild/"
-
-// Only a slot can give Stet's warning about saving, which the solved ponds use too, and a slot's
-// key is fixed. So whatever storage refuses is offered again through this one, which is never read.
-live refused = storage.slot<Text>("eddies-refused", "")
 
 // A drawn pond is saved by name, as it is when it's solved.
 fn key_of(place: Place) -> Text {
@@ -51,13 +46,11 @@ pub fn keep(place: Place, game: Game) {
   key = key_of(place)
   if game.moves.is_empty() or game.verdict() == :solved { return forget(key) }
   others = if place is :numbered(_) { [] } else { wild_ponds_besides(key) }
-  text = json.encode(Kept { moves: game.moves, serial: next_serial(others) })
-  if Storage.set(:local, key, text) {
+  text =
+    json.encode(Kept { moves: game.moves, serial: next_serial(others.map(other => other.serial)) })
+  if save(key, text) {
     for other in crowded_out(others) { forget(other.key) }
-    if @refused.has_failed { @refused.set("") }
   } else {
-    @refused.set(key + text)
-
     // What's left there is from before this change, so it's no longer how the player left the pond.
     forget(key)
   }
@@ -72,12 +65,6 @@ fn wild_ponds_besides(key: Str) -> List<Entry> {
     .map(other => Entry { key: other, serial: kept_under(other)?.serial else Int.min_value() })
 }
 
-// Only text that's been edited by hand can have the last serial that there is.
-fn next_serial(others: [Entry]) -> Int {
-  latest = others.map(other => other.serial).max() else return 0
-  latest.checked_add(1) else latest
-}
-
 // Those that have to be forgotten, to leave room for one more.
 fn crowded_out(others: [Entry]) -> List<Entry> {
   // Of the 20 places, 19 are left for these, and none goes while an older one stays.
@@ -89,6 +76,3 @@ fn crowded_out(others: [Entry]) -> List<Entry> {
   oldest_first = others.sorted_by(other => other.serial)
   oldest_first[..max(others.size + 1 - wild_limit, 0)]
 }
-
-// This fails only in a browser that allows no storage, where there's nothing to forget.
-fn forget(key: Str) { _ = Storage.set(:local, key, none) }

@@ -1,8 +1,9 @@
 import random
 import test_tabs { BrowserTab, css, role, wait }
 import ../helpers {
-  aim_at, follow_hints, let_water_rest, open_pond, painted_leaves, status, stroke_at,
+  aim_at, follow_hints, let_water_rest, open_draft, open_pond, painted_leaves, status, stroke_at,
 }
+import ../levels/helpers as drafts { kite, kite_code }
 import ../levels/level { clockwise }
 
 with test_tabs
@@ -193,6 +194,22 @@ test "a wild pond is kept until twenty others have changed since, though it's lo
   expect status(tab) == calm(15) and tab.is_disabled("Undo")
   tab.visit("/?pond=3")
   expect status(tab) == two_waiting
+}
+
+test "a made pond has one of the same twenty places, and stays in My ponds when it loses that" {
+  set_time_limit(180s)
+  tab = open_draft(kite())
+  tab.click("Finish")
+  stroke_at(tab, 4, 0, 0)
+  for seed in 101..=119 { stir_gust(tab, seed) }
+  tab.visit("/?pond={kite_code}")
+  expect status(tab) == two_waiting
+  stir_gust(tab, 120)
+  tab.click("Ponds")
+  tab.click("Kite")
+  expect status(tab) == calm(8) and tab.is_disabled("Undo")
+  stroke_at(tab, 4, 0, 0)
+  expect kept_gusts(tab) == List.filled_by(19, at => 102 + at)
 }
 
 // Gusts 1 to 20 each have a stroke and a drift, and changed in that order.

@@ -6,6 +6,7 @@ import ../levels/made { Made }
 import ../levels/place { Place }
 import ../levels/wild { Weather }
 import ./bench
+import ./mine
 import ./progress
 import ./session
 
@@ -28,12 +29,20 @@ task follow_address {
 
 pub fn link_to(place: Place) -> Href { "?pond={place.code()}" }
 
+pub fn is_showing(place: Place) -> Bool { place == session.place and not @is_in_workshop }
+
 pub fn go_wild(weather: Weather) {
   router.push(link_to(:wild(weather, Random.below(1_000_000))))
 }
 
+pub fn go_to_edit(made: Made) {
+  bench.replace_with(made.draft)
+  if not @is_in_workshop { router.push(workshop_link) }
+}
+
 pub fn finish_draft() {
   made = Made.finish(bench.draft) else return
+  mine.put_first(made)
 
   // The address wouldn't open this pond afresh if it's the one that was last played.
   session.open(:made(made))

@@ -4,10 +4,10 @@ import ../levels/course
 import ../levels/place { Place }
 import ../levels/wild { Weather }
 import ../play/progress
-import ../play/session
 import ../play/travel
 import ./dialog_header { DialogHeader }
 import ./mosaic { Mosaic }
+import ./my_ponds { MyPonds }
 
 pub view PondList(on.close) {
   <dialog.Dialog class="pond-list" aria-label="Ponds" on.close={on.close()}>
@@ -43,6 +43,8 @@ pub view PondList(on.close) {
         </button>
       }
     </div>
+    <h3>"My ponds"</h3>
+    <MyPonds on.choose={on.close()}/>
   </dialog.Dialog>
 }
 
@@ -55,7 +57,7 @@ view PondLink(number: Int, on.choose) {
   <a
     href={travel.link_to(place)}
     aria-label="{number}. {level.name}{if is_solved { ", solved" } else { "" }}"
-    aria-current={if place == session.place and not travel.is_in_workshop { "page" }}
+    aria-current={if travel.is_showing(place) { "page" }}
     class.solved={is_solved}
     on.click={on.choose()}
   >

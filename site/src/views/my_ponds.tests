@@ -1,0 +1,104 @@
+import test_tabs { BrowserTab, css, role }
+import ../helpers { draft_picture, open_draft, open_pond, paint_cell, status, stroke_at }
+import ../levels/helpers as drafts { finished, kite, kite_code, kite_picture }
+import ../levels/made_code { code_of }
+
+with test_tabs
+
+const warning = "Your changes couldn't be saved on this device. Dismiss"
+
+fn names(tab: BrowserTab) -> List<Text> { tab.texts(css("#my-ponds a")) }
+
+fn listed(tab: BrowserTab) -> List<Text> {
+  tab.click("Ponds")
+  found = names(tab)
+  tab.click("Close")
+  found
+}
+
+fn finish_as(tab: BrowserTab, name: Str) {
+  tab.click("Ponds")
+  tab.click("Make a pond")
+  tab.type("Name", name)
+  tab.click("Finish")
+}
+
+test "a finished pond comes first, never twice, and stays until it's deleted" {
+  set_time_limit(180s)
+  tab = open_draft(kite())
+  for name in ["Kite", "Kite 2", "Kite"] { finish_as(tab, name) }
+  expect listed(tab) == ["Kite", "Kite 2"]
+  stroke_at(tab, 4, 0, 0)
+  tab.click("Ponds")
+  tab.click("Kite 2")
+  expect status(tab) == "Calm water, with 8 leaves out of place." and tab.is_disabled("Undo")
+  link = tab.address()
+  tab.click("Ponds")
+  finish_as(open_pond(), "Kite 3")
+  expect names(tab) == ["Kite 3", "Kite", "Kite 2"]
+  tab.click("Delete Kite")
+  tab.click("Cancel")
+  tab.click("Delete Kite 2")
+  tab.click("Delete")
+  expect names(tab) == ["Kite 3", "Kite"]
+  tab.visit(link)
+  expect tab.texts(css("main h2")) == ["Kite 2"] and listed(tab) == ["Kite 3", "Kite"]
+}
+
+test "Edit copies a pond over the draft, which Undo brings back" {
+  set_time_limit(120s)
+  tab = open_draft(kite())
+  tab.click("Finish")
+  tab.back()
+  tab.click("Clear")
+  paint_cell(tab, 0, 0)
+  tab.type("Name", "Dot")
+  if each(false, true) { tab.click("Back to play") }
+  tab.click("Ponds")
+  tab.click("Edit Kite")
+  expect draft_picture(tab) == kite_picture and tab.value("Name") == "Kite"
+  expect tab.count(css("#moves li")) == 3
+  tab.click("Undo")
+  expect draft_picture(tab).starts_with("R...... .......") and tab.value("Name") == "Dot"
+  expect tab.count(css("#moves li")) == 0 and listed(tab) == ["Kite"]
+}
+
+test "opening a link doesn't add to My ponds or touch the draft" {
+  tab = open_draft(kite(name: "Mine"))
+  draft = tab.stored(:local, "eddies-draft")
+  tab.visit("/?pond={kite_code}")
+  stroke_at(tab, 4, 0, 0)
+  expect listed(tab).is_empty() and tab.stored(:local, "eddies-draft") == draft
+}
+
+test "a pond is kept though its tab never heard of it, or its place in the order is damaged" {
+  tab = open_draft(kite())
+  for (name, text) in [("Unheard", "7"), ("Damaged", "\{")] {
+    tab.store(:local, "eddies-mine/{code_of(finished(kite(name: name)))}", text, is_heard: false)
+  }
+
+  tab.store(:local, "eddies-mine/made-1", "9")
+  tab.click("Finish")
+  expect listed(tab) == ["Kite", "Unheard", "Damaged"]
+}
+
+test "if a pond can't be saved, there's a warning, and it still opens" {
+  set_time_limit(120s)
+  tab = open_draft(kite())
+  tab.click("Finish")
+  tab.back()
+  tab.set_storage_full(true)
+
+  // The draft's own warning mustn't stand in for this one.
+  tab.type("Name", "Lost")
+  tab.click("Dismiss")
+  tab.click("Finish")
+  expect tab.texts(role(:alert)) == [warning] and tab.texts(css("main h2")) == ["Lost"]
+  expect listed(tab) == ["Kite"]
+}
+
+test "the widest names fit in the list, and in the question, on the narrowest screen" {
+  tab = open_draft(kite(name: "W".repeat(20)), width: 320, height: 568)
+  for target in ["Finish", "Ponds", "Delete {"W".repeat(20)}"] { tab.tap(target) }
+  expect not tab.overflows_horizontally(css("dialog, #my-ponds li"))
+}
