@@ -1,6 +1,5 @@
 // Paints one frame of the pond, from the water up.
 import browser
-import ../play/layout { Point, middle_of }
 import ../play/motion { Motion }
 import ../rules/hint { Hint }
 import ../rules/picture { Picture }
@@ -9,6 +8,7 @@ import ../rules/whirlpool { Whirlpool }
 import ./celebration
 import ./leaves { paint_leaf }
 import ./millpond
+import ./outlines { Outline, Tag, outlines_of }
 import ./species { species_of }
 import ./sprites { leaf_sprites }
 import ./swirls
@@ -36,8 +36,11 @@ pub fn Scene.paint(self, pen: CanvasRenderingContext2D) {
   millpond.paint_bank(pen, side)
   @paint_leaves(pen)
   for turn in turning { swirls.paint_foam(pen, turn) }
-  for eddy in waiting { swirls.paint_waiting_eddy(pen, eddy, @time) }
-  if @is_at_rest { @paint_next_move(pen) }
+  if @is_at_rest {
+    @paint_next_move(pen)
+  } else {
+    for eddy in waiting { swirls.paint_waiting_eddy(pen, eddy, @time) }
+  }
 }
 
 fn Scene.paint_leaves(self, pen: CanvasRenderingContext2D) {
@@ -70,27 +73,31 @@ fn Scene.paint_wanted_colors(self, pen: CanvasRenderingContext2D) {
 }
 
 fn Scene.paint_next_move(self, pen: CanvasRenderingContext2D) {
+  eddies = @eddy_outlines()
+  for outline in eddies { swirls.paint_outline(pen, outline, @time) }
   if @hint is some(:play(:stroke(hinted))) { swirls.paint_hint(pen, hinted, @time) }
   if @aimed is some(stroke) { swirls.paint_aim(pen, stroke, @time) }
-  for label in @order_labels() { swirls.paint_label(pen, label.text, label.middle) }
+  for tag in @order_tags(eddies) { swirls.paint_tag(pen, tag) }
 }
 
-data Label { text: Text, middle: Point }
+// The aim has no say in these, so they keep their colors and lines as the paddle moves.
+fn Scene.eddy_outlines(self) -> List<Outline> { outlines_of(Beat(@motion.waiting(), :drift).turns) }
 
-// Numbers the next move's whirlpools in the order that they'll act. Those with the same middle
-// share a label.
-fn Scene.order_labels(self) -> List<Label> {
-  beat = Beat(@motion.waiting(), if @aimed is some(stroke) { :stroke(stroke) } else { :drift })
-  if beat.turns.size < 2 { return [] }
-  var labels = List<Label>()
-  for before, whirlpool in beat.turns {
-    middle = middle_of(whirlpool)
-    if labels.find_where(label => label.middle == middle) is some(at) {
-      labels[at].text.add(",{before + 1}")
-    } else {
-      labels.push(Label { text: "{before + 1}", middle })
-    }
+// Numbers the next move's whirlpools in the order that they'll act, unless there's only a stroke.
+fn Scene.order_tags(self, eddies: [Outline]) -> List<Tag> {
+  // A stroke is the youngest, so it acts after the eddies of its own size.
+  before_stroke = eddies.count(eddy => eddy.square.size >= (@aimed?.size else 0))
+  var tags = List<Tag>()
+  for at, eddy in eddies {
+    eddy.add_tags(if at < before_stroke { at + 1 } else { at + 2 }, edit tags)
   }
 
-  labels
+  if @aimed is some(stroke) and not eddies.is_empty() {
+    Outline { square: stroke, tint: "white", inset: swirls.inset_of(stroke) }.add_tags(
+      before_stroke + 1,
+      edit tags,
+    )
+  }
+
+  tags
 }

@@ -4,12 +4,14 @@ import ../helpers {
 }
 import ../levels/course
 import ../rules/helpers as strokes { clockwise }
-import ../rules/water { Water }
+import ../rules/water { Move, Water }
+import ../rules/whirlpool { Cell, Spin }
 
 with test_tabs
 
 const white = TestColor { r: 255, g: 255, b: 255 }
 const foam = TestColor { r: 184, g: 241, b: 245 }
+const pink = TestColor { r: 255, g: 158, b: 210 }
 
 test "the square under the mouse is outlined, until the mouse leaves" {
   tab = open_pond()
@@ -28,13 +30,17 @@ test "a clockwise stroke's eddies are marked at its top left and bottom right, u
   wait(400ms)
   expect painted_leaves(tab, 7) == "..RRRRR .RWRW.. RRRRRR. R.WRRRR .WRWW.. ..WWW.. .GWWWG."
 
-  // Each has its number on a disk in its middle.
-  expect has_line_at(tab, 2.16, 4.0, foam) and has_line_at(tab, 3.16, 5.0, foam)
-  expect not has_line_at(tab, 3.16, 4.0, foam) and not has_line_at(tab, 2.16, 5.0, foam)
+  // Each has its number on a disk in two of its corners, and these points are on the disks' rims.
+  expect has_line_at(tab, 1.43, 3.27, foam) and has_line_at(tab, 2.57, 4.73, foam)
+  expect has_line_at(tab, 2.43, 4.27, pink) and has_line_at(tab, 3.57, 5.73, pink)
+  for tint in [foam, pink] {
+    expect not has_line_at(tab, 2.43, 3.27, tint) and not has_line_at(tab, 1.43, 4.27, tint)
+  }
+
   tab.click("Drift")
   let_water_rest(tab)
   expect painted_leaves(tab, 7) == "..RRRRR .RWRW.. RRRRRR. RWRRRRR ..WWW.. ..WWW.. .GWWWG."
-  expect not has_line_at(tab, 2.16, 4.0, foam) and tab.is_disabled("Drift")
+  expect not has_line_at(tab, 1.43, 3.27, foam) and tab.is_disabled("Drift")
 }
 
 test "a leaf that's out of place is framed in the color that belongs there" {
@@ -86,8 +92,68 @@ test "the numbers put an aimed stroke after eddies of its size, and before small
     time: 0.0,
   }
 
-  expect scene.order_labels().map(it => (it.text, it.middle.x)) == [("1,3", 1.5), ("2", 2.5)]
+  expect numbered_cells(scene) == [(1, 0, 0), (1, 2, 2), (2, 1, 1), (2, 3, 3), (3, 0, 0), (3, 2, 2)]
   scene.aimed = clockwise(4, 3, 3)
-  expect scene.order_labels().map(it => (it.text, it.middle.x))
-    == [("1", 5.0), ("2", 1.5), ("3", 2.5)]
+  expect numbered_cells(scene) == [(1, 3, 3), (1, 6, 6), (2, 0, 0), (2, 2, 2), (3, 1, 1), (3, 3, 3)]
+}
+
+// Each number that's shown, with the column and row that it's in.
+fn numbered_cells(scene: Scene) -> List<(Int, Int, Int)> {
+  tags = scene.order_tags(scene.eddy_outlines())
+  tags
+    .map(
+      tag => (
+        tag.number,
+        tag.middle.x.floor().to_int() else -1,
+        tag.middle.y.floor().to_int() else -1,
+      )
+    )
+    .sorted()
+}
+
+fn scene_after(moves: [Move], aimed: Whirlpool?) -> Scene {
+  puzzle = course.levels[14].puzzle()
+  motion = Motion.after(puzzle.start, Water(8, moves).beats)
+  Scene {
+    motion,
+    target: puzzle.target,
+    is_at_rest: true,
+    aimed,
+    hint: none,
+    seconds_since_win: 0.0,
+    time: 0.0,
+  }
+}
+
+test "on pond 15, each of six eddies has its own color and line, and its number in two corners" {
+  scene = scene_after(course.levels[14].solution[..2], none)
+  corners = [(1, 3), (0, 4), (2, 4), (1, 5), (5, 3), (4, 4)]
+  expect numbered_cells(scene) == List.filled_by(12, at => {
+    ((column, row), step) = (corners[at / 2], at % 2 * 2)
+    (at / 2 + 1, column + step, row + step)
+  })
+
+  outlines = scene.eddy_outlines()
+  expect Set.of(outlines.map(outline => outline.tint)).size == 6
+
+  // The third shares its top and bottom with the second and the sixth, and the fourth its sides
+  // with the first.
+  for (a, b) in [(1, 2), (2, 5), (0, 3)] {
+    expect (outlines[a].inset - outlines[b].inset).abs() > 0.1
+  }
+}
+
+test "whatever is waiting, the numbers are the order in which the rules would act" (
+  squares: [(u8, u8, u8, Spin); 4],
+) {
+  strokes = squares.map(((size, left, top, spin)) => {
+    width = 3 + Int(size) % 3
+    Whirlpool { left: Int(left) % (9 - width), top: Int(top) % (9 - width), size: width, spin }
+  })
+
+  scene = scene_after(strokes[..3].map(stroke => Move.stroke(stroke)), strokes[3])
+  turns = Beat(scene.motion.waiting(), :stroke(strokes[3])).turns
+  cells = numbered_cells(scene)
+  expect cells.size == 2 * turns.size
+  for (number, column, row) in cells { expect turns[number - 1].covers(Cell { column, row }) }
 }

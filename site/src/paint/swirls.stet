@@ -1,9 +1,10 @@
 // The marks for whirlpools: the square that each one turns, and arrows for its spin.
 import browser
 import math { tau }
-import ../play/layout { Point, middle_of }
+import ../play/layout { middle_of }
 import ../play/motion { Turn }
 import ../rules/whirlpool { Cell, Whirlpool }
+import ./outlines { Outline, Tag, tag_width }
 import ./sprites { angle_of }
 
 const foam = "#b8f1f5"
@@ -17,10 +18,20 @@ pub fn paint_patch(pen: CanvasRenderingContext2D, eddy: Whirlpool) {
   pen.fill()
 }
 
+// An eddy that waits while others turn. It has no number yet.
 pub fn paint_waiting_eddy(pen: CanvasRenderingContext2D, eddy: Whirlpool, time: F64) {
   trace_square(pen, eddy)
   stroke_with_edge(pen, foam, 0.022)
   paint_arrows(pen, eddy, F64(eddy.spin.sign()) * time * 0.9, foam, 0.045)
+}
+
+pub fn paint_outline(pen: CanvasRenderingContext2D, outline: Outline, time: F64) {
+  (square, inset) = (outline.square, outline.inset)
+  width = F64(square.size) - 2.0 * inset
+  pen.begin_path()
+  pen.round_rect(F64(square.left) + inset, F64(square.top) + inset, width, width, 0.06)
+  stroke_with_edge(pen, outline.tint, 0.045)
+  paint_arrows(pen, square, F64(square.spin.sign()) * time * 0.9, outline.tint, 0.045)
 }
 
 pub fn paint_aim(pen: CanvasRenderingContext2D, stroke: Whirlpool, time: F64) {
@@ -88,26 +99,32 @@ pub fn paint_foam(pen: CanvasRenderingContext2D, turn: Turn) {
   pen.restore()
 }
 
-pub fn paint_label(pen: CanvasRenderingContext2D, text: Str, middle: Point) {
+pub fn paint_tag(pen: CanvasRenderingContext2D, tag: Tag) {
   // Browsers won't draw a font that's a fraction of a unit high, so this is drawn large and shrunk.
   pen.save()
-  pen.translate(middle.x, middle.y)
+  pen.translate(tag.middle.x, tag.middle.y)
   pen.scale(0.01, 0.01)
-  pen.font = "600 27px system-ui, sans-serif"
-  width = max(40.0, pen.measure_text(text).width + 18.0)
+
+  // It's a disk with one square corner, which lies on the outline.
+  radius = 50.0 * tag_width
   pen.begin_path()
-  pen.round_rect(-width / 2.0, -20, width, 40, 20)
-  pen.fill_style = foam
+  pen.arc(0, 0, radius, tag.way * tau / 4.0, tag.way * tau / 4.0 + tau * 0.75)
+  pen.line_to(tag.way * radius, tag.way * radius)
+  pen.close_path()
+  pen.fill_style = tag.tint
   pen.fill()
+  pen.font = "600 28px system-ui, sans-serif"
   pen.fill_style = "#06222b"
   pen.text_align = :center
-  pen.fill_text(text, 0, 9.5)
+  pen.fill_text("{tag.number}", 0, 10, max_width: 1.6 * radius)
   pen.restore()
 }
 
 // A smaller square is drawn further in, so that it stays clear of the edges of a larger one.
+pub fn inset_of(whirlpool: Whirlpool) -> F64 { 0.13 - 0.04 * F64(whirlpool.size - 2) }
+
 fn trace_square(pen: CanvasRenderingContext2D, whirlpool: Whirlpool) {
-  inset = 0.13 - 0.04 * F64(whirlpool.size - 2)
+  inset = inset_of(whirlpool)
   width = F64(whirlpool.size) - 2.0 * inset
   pen.begin_path()
   pen.round_rect(F64(whirlpool.left) + inset, F64(whirlpool.top) + inset, width, width, 0.3)

@@ -28,7 +28,8 @@ pub view Help(on.close) {
       <li>
         "Whirlpools act from "
         <b>"largest to smallest"</b>
-        ", and the older first on a tie. " "Of two twins, the upper is older. The numbers on the water show the order."
+        ", and the older first on a tie. " "Of two twins, the upper is older. "
+        "The numbers on the water show the order, and mark two opposite corners of each square."
       </li>
       <li><b>"Drift"</b> " lets the eddies turn without a stroke, and it's free."</li>
       <li>

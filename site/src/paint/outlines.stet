@@ -1,0 +1,81 @@
+// Keeps overlapping squares apart. Each gets a color, a line of its own, and two
+// corners that carry its number, so that it can be picked out without the color too.
+import ../play/layout { Point, middle_of }
+import ../rules/whirlpool { Whirlpool }
+
+// These are in cells.
+pub const tag_width = 0.4
+const first_inset = 0.07
+const widest_lane = 0.11
+const all_lanes = 0.3
+
+// Gold is left for the hint, and white for the paddle.
+const tints: List<Text> = [
+  "#b8f1f5", "#ff9ed2", "#c8f56e", "#7db9ff", "#ffc9a0", "#5fe8c0", "#dcc2ff",
+]
+
+// `inset` is how far inside the square its line is drawn.
+pub data Outline { square: Whirlpool, tint: Text, inset: F64 }
+
+pub fn outlines_of(squares: [Whirlpool]) -> List<Outline> {
+  var lanes = List<Int>()
+  for square in squares {
+    var used = Set<Int>(), lane = 0
+    for earlier, its_lane in lanes {
+      if share_an_edge(squares[earlier], square) { used.add(its_lane) }
+    }
+
+    while used.has(lane) { lane += 1 }
+    lanes.push(lane)
+  }
+
+  // In a crowd the lanes narrow, so that a small square doesn't shrink out of its cells.
+  lane_width = min(widest_lane, all_lanes / F64(max(lanes.max() else 0, 1)))
+  List.filled_by(squares.size, at => Outline {
+    square: squares[at],
+    tint: tints[at % tints.size],
+    inset: first_inset + lane_width * F64(lanes[at]),
+  })
+}
+
+// Squares that only touch are drawn on either side of the line between them.
+fn share_an_edge(a: Whirlpool, b: Whirlpool) -> Bool {
+  a.overlaps(b)
+    and (a.left == b.left
+      or a.top == b.top
+      or a.left + a.size == b.left + b.size
+      or a.top + a.size == b.top + b.size)
+}
+
+// A number that's tucked into a corner of its outline. `way` is -1 at top left and 1 at bottom
+// right.
+pub data Tag { number: Int, tint: Text, middle: Point, way: F64 }
+
+// Adds the outline's two tags, clear of those that are there already.
+pub fn Outline.add_tags(self, number: Int, edit tags: List<Tag>) {
+  for way in [-1.0, 1.0] {
+    middle = @free_spot(way, tags)
+    tags.push(Tag { number, tint: @tint, middle, way })
+  }
+}
+
+// The corner itself, or else the nearest place along one of its two sides that hides no number.
+fn Outline.free_spot(self, way: F64, tags: [Tag]) -> Point {
+  middle = middle_of(@square)
+  reach = F64(@square.size) / 2.0 - @inset - tag_width / 2.0
+  corner = Point { x: middle.x + way * reach, y: middle.y + way * reach }
+  var slid = 0.0
+  while slid <= 2.0 * reach {
+    across = Point { ..corner, x: corner.x - way * slid }
+    down = Point { ..corner, y: corner.y - way * slid }
+    for spot in [across, down] {
+      if tags.all(tag => are_apart(spot, tag.middle)) { return spot }
+    }
+
+    slid += 0.05
+  }
+
+  corner
+}
+
+fn are_apart(a: Point, b: Point) -> Bool { (a.x - b.x).hypot(a.y - b.y) >= tag_width }
