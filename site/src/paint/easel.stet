@@ -3,13 +3,16 @@ import browser
 import ../play/motion { Motion }
 import ../rules/picture { Picture }
 import ../rules/pond { Pond }
+import ../rules/water { Move }
 import ../rules/whirlpool { Cell, Whirlpool }
 import ./leaves { paint_leaf }
 import ./millpond
+import ./outlines { Tag, outlines_of }
 import ./sprites { leaf_sprites }
 import ./swirls
 
-pub data Easel { picture: Picture, brushed: Cell?, aimed: Whirlpool?, time: F64 }
+// `moves` are those to mark on the picture.
+pub data Easel { picture: Picture, moves: List<Move>, brushed: Cell?, aimed: Whirlpool?, time: F64 }
 
 pub fn Easel.paint(self, pen: CanvasRenderingContext2D) {
   side = @picture.side()
@@ -17,6 +20,25 @@ pub fn Easel.paint(self, pen: CanvasRenderingContext2D) {
   millpond.paint_water(pen, side, @time)
   millpond.paint_bank(pen, side)
   for sprite in leaf_sprites(Motion(Pond(@picture)), @time) { paint_leaf(pen, sprite) }
+  @paint_moves(pen)
   if @brushed is some(cell) { swirls.paint_brush(pen, cell) }
   if @aimed is some(stroke) { swirls.paint_aim(pen, stroke, @time) }
+}
+
+// Each stroke has the number that it has in the list of moves.
+fn Easel.paint_moves(self, pen: CanvasRenderingContext2D) {
+  var strokes = List<Whirlpool>(), numbers = List<Int>()
+  for at, move in @moves {
+    :stroke(stroke) = move else continue
+    strokes.push(stroke)
+    numbers.push(at + 1)
+  }
+
+  var tags = List<Tag>()
+  for at, outline in outlines_of(strokes) {
+    swirls.paint_outline(pen, outline, @time)
+    outline.add_tags(numbers[at], edit tags)
+  }
+
+  for tag in tags { swirls.paint_tag(pen, tag) }
 }

@@ -10,9 +10,16 @@ fn animate(canvas: HTMLCanvasElement) {
   loop {
     now = await Window.next_frame()
     time = if Window.matches_media("(prefers-reduced-motion: reduce)") { 0.0 } else { now / 1000.0 }
-    Easel { picture: bench.draft.picture, brushed: hand.brushed, aimed: hand.aimed, time }.paint(
-      pen
-    )
+
+    // The strokes would only be in the way of painting.
+    moves = if hand.tool == :paddle { bench.draft.moves } else { [] }
+    Easel {
+      picture: bench.draft.picture,
+      moves,
+      brushed: hand.brushed,
+      aimed: hand.aimed,
+      time,
+    }.paint(pen)
   }
 }
 

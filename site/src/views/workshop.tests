@@ -1,7 +1,7 @@
-import test_tabs { BrowserTab, css }
+import test_tabs { BrowserTab, TestColor, css, wait }
 import ../helpers {
-  add_move, aim_at, draft_picture, follow_hints, let_water_rest, open_draft, open_workshop,
-  paint_cell, status, stroke_at, tiles,
+  add_move, aim_at, draft_picture, follow_hints, has_line_at, let_water_rest, open_draft,
+  open_workshop, paint_cell, status, stroke_at, tiles,
 }
 import ../levels/helpers as drafts {
   drafted, grown_kite, kite, kite_code, kite_moves, kite_picture, longest_moves,
@@ -124,6 +124,17 @@ test "the largest pond takes no more moves, has a short link, and is won by the 
   expect tab.address().size - "/?pond=".size <= 200
   follow_hints(tab)
   expect status(tab) == won
+}
+
+test "the solution's strokes are outlined on the picture while a paddle is in hand" {
+  (foam, pink) = (TestColor { r: 184, g: 241, b: 245 }, TestColor { r: 255, g: 158, b: 210 })
+  tab = open_draft(kite())
+  for (tool, is_shown) in [("3 by 3 paddle", true), ("Paint red", false)] {
+    tab.click(tool)
+    wait(400ms)
+    expect has_line_at(tab, 3.0, 4.93, foam) == is_shown
+    expect has_line_at(tab, 2.0, 0.18, pink) == is_shown
+  }
 }
 
 test "a finger only aims a stroke, which its button adds once" {
