@@ -7,7 +7,7 @@ section {
 
 /* It's as tall as the start beside it, however many moves it has. */
 ol {
-  height: 10rem;
+  height: var(--start-width);
   margin: 0;
   padding: 0;
   overflow-y: auto;

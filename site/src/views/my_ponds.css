@@ -9,6 +9,7 @@ p { margin: 0 }
 li {
   display: flex;
   align-items: center;
+  gap: 0.2rem;
   margin: 0;
 }
 

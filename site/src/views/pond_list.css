@@ -5,6 +5,8 @@
   gap: 0.75rem;
 }
 
+.summary p { margin: 0 }
+
 .summary a { flex: none }
 
 h3 {

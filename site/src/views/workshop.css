@@ -1,11 +1,12 @@
 /* The workshop is laid out as the game is, in style.css, but for what's here. */
 .workshop {
+  --start-width: 10rem;
   grid-template:
     "pond title title" auto
     "pond advice advice" auto
     "pond start moves" auto
     "pond controls controls" 1fr
-    / calc(var(--pond-width) + 1.25rem) 10rem 12rem;
+    / calc(var(--pond-width) + 1.25rem) var(--start-width) calc(22rem - var(--start-width));
   column-gap: 1rem;
 }
 
@@ -67,6 +68,11 @@
 }
 
 .standing { min-height: 4rem }
+
+/* On a short laptop screen, the start gives way so that Finish stays in view. */
+@media (max-height: 44rem) {
+  .workshop { --start-width: 7.5rem }
+}
 
 @media (orientation: portrait) and (max-width: 64rem), (max-width: 48rem), (max-height: 34rem) {
   .workshop {

@@ -166,6 +166,11 @@ test "on each kind of screen, nothing spills out of the workshop or moves its co
   expect depth_of_controls(tab) == at_first
 }
 
+test "on a short laptop screen, Finish is in view" {
+  finish = open_workshop(width: 1366, height: 650).bounding_box(css(".standing"))
+  expect finish.y + finish.height <= 650.0
+}
+
 // A tap may scroll the page, so this is measured from the name.
 fn depth_of_controls(tab: BrowserTab) -> F64 {
   tab.bounding_box(css(".controls")).y - tab.bounding_box("Name").y
