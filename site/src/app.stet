@@ -3,6 +3,7 @@ import widgets/dialog
 import widgets/toasts
 import ./levels/course
 import ./play/keys
+import ./play/mine
 import ./play/preferences
 import ./play/progress
 import ./play/session
@@ -19,6 +20,9 @@ import ./views/workshop { Workshop }
 // Whatever the handler, a pond is saved as solved only when it has just judged a game on that very
 // pond to be won.
 claim before progress.record_solved(level) { course.level_won_by returned some(level) }
+
+// One of My ponds is deleted only after a yes.
+claim before mine.delete(_) { dialog.confirm returned true }
 
 type Overlay = ponds | help
 

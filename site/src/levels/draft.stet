@@ -66,6 +66,12 @@ pub fn Draft.rename(edit self, typed: Str) {
 
 pub fn Draft.paint(edit self, cell: Cell, color: Color) {
   require cell.is_within(@side())
+  claim @name == old @name and @moves == old @moves and @side() == old @side()
+  claim every other: Cell {
+    if other.is_within(@side()) {
+      @picture.color_at(other) == if other == cell { color } else { old @picture.color_at(other) }
+    }
+  }
 
   @picture.rows[cell.row][cell.column] = color
 }
@@ -76,6 +82,21 @@ pub fn Draft.allows_side(self, side: Int) -> Bool {
 
 // Does nothing if a stroke wouldn't fit.
 pub fn Draft.resize(edit self, side: Size) {
+  claim @name == old @name and @moves == old @moves
+  claim @side()
+    == if (side == 7 or side == 8) and @moves.all(move => move.is_within(side)) {
+      side
+    } else {
+      old @side()
+    }
+
+  claim every cell: Cell {
+    if cell.is_within(@side()) {
+      @picture.color_at(cell)
+        == if cell.is_within(old @side()) { old @picture.color_at(cell) } else { Color.green }
+    }
+  }
+
   if not @allows_side(side) { return }
   rows = List.filled_by(side, row => {
     List.filled_by(side, column => {

@@ -1,10 +1,14 @@
 // A pond that was made by hand, and has been finished.
+import ../rules/brief { is_playable }
 import ../rules/flaw { flaw_in }
 import ./draft { Draft }
 import ./level { Level }
 
 pub type Made { pub readonly draft: Draft }
   claim is_finished(@draft)
+
+  // However it was come by, it begins jumbled and can be won with its paddles.
+  claim not @draft.puzzle().start.shows(@draft.picture) and is_playable(@draft.puzzle())
 
 fn is_finished(draft: Draft) -> Bool {
   draft.name == draft.title() and flaw_in(draft.puzzle()) is none
@@ -23,6 +27,8 @@ pub fn Made.finish(draft: Draft) -> Made? {
 }
 
 pub fn Made.level(self) -> Level {
+  claim result.name == @draft.name and result.solution == @draft.moves
+
   strokes = @draft.puzzle().paddles().size.with_noun("stroke", "strokes")
   Level {
     name: @draft.name,

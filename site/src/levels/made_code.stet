@@ -11,6 +11,7 @@
 // - the name, in UTF-8
 import codec
 import crc
+import ../rules/brief
 import ../rules/picture { Color, Picture }
 import ../rules/water { Move }
 import ../rules/whirlpool { Spin, Whirlpool }
@@ -22,16 +23,80 @@ pub const prefix = "made-"
 const drift_byte: u8 = 254
 const end_of_moves: u8 = 255
 
-pub fn code_of(made: Made) -> Text { sealed(packed(made.draft)) }
+pub fn code_of(made: Made) -> Text {
+  claim result.size <= 200
+
+  proof brief.has_few_moves(made.draft.moves)
+  prove made.draft.moves.size <= 16
+  prove made.draft.name.size <= 80
+  prove packed(made.draft).size <= 130
+  sealed(packed(made.draft))
+}
 
 // A pond has just one code, so any other spelling of it is damage.
 pub fn made_from(code: Str) -> Made? {
+  claim if result is some(made) { code_of(made) == code }
+
   draft = try unpacked(try unsealed(code))
   if sealed(packed(draft)) == code { Made.of(draft) } else { none }
 }
 
+// A made pond's link opens exactly the pond that was made.
+pub proof fn reads_back(made: Made) {
+  claim made_from(code_of(made)) == made
+
+  unseals(packed(made.draft))
+  unpacks(made.draft)
+}
+
+proof fn unseals(bytes: [u8]) {
+  claim unsealed(sealed(bytes)) == bytes
+
+  spec body = codec.base64_url(bytes)
+  spec sum = Int(crc.crc32(0, body)).hex(8)
+  codec.base64_round_trip(bytes, codec.base64_url_safe)
+  prove codec.from_base64_exact(body, codec.base64_url_safe) == bytes
+  prove sealed(bytes).strip_prefix(prefix) is some(rest) and rest == "{body.size}-{body}{sum}"
+  prove "{body.size}-{body}{sum}".cut('-') is (length, some(rest))
+    and length == "{body.size}"
+    and rest == "{body}{sum}"
+  prove "{body}{sum}".slice(0, body.size) == body
+}
+
+proof fn unpacks(draft: Draft) {
+  claim unpacked(packed(draft)) == draft
+
+  spec (bytes, side) = (packed(draft), draft.side())
+  spec moves = draft.moves.map(packed_move)
+  prove every move in draft.moves {
+    packed_move(move) != end_of_moves and unpacked_move(packed_move(move)) == move
+  }
+
+  prove moves.map(unpacked_move) == draft.moves
+  prove bytes[1..1 + 4 * side] == packed_picture(draft.picture)
+  prove bytes[1 + 4 * side..] == moves + [end_of_moves] + draft.name.bytes
+  prove bytes[1 + 4 * side..].cut(end_of_moves) is (before, some(after))
+    and before == moves
+    and after == draft.name.bytes
+  picture_unpacks(draft.picture)
+}
+
+proof fn picture_unpacks(picture: Picture) {
+  require picture.side() == 7 or picture.side() == 8
+  claim unpacked_picture(packed_picture(picture), picture.side()) == picture
+
+  spec back = unpacked_picture(packed_picture(picture), picture.side())
+  prove every row in 0..picture.side() {
+    every column in 0..picture.side() { back.rows[row][column] == picture.rows[row][column] }
+  }
+}
+
 fn sealed(bytes: [u8]) -> Text {
+  claim if bytes.size <= 130 { result.size <= 200 }
+
   body = codec.base64_url(bytes)
+  prove Int(crc.crc32(0, body)).hex(8).size <= 16
+  prove if body.size < 1000 { "{body.size}".size <= 3 }
   "{prefix}{body.size}-{body}{Int(crc.crc32(0, body)).hex(8)}"
 }
 
@@ -60,6 +125,9 @@ fn unpacked(bytes: [u8]) -> Draft? {
 
 // A row of seven ends with a 0.
 fn packed_picture(picture: Picture) -> List<u8> {
+  proved require picture.side() == 7 or picture.side() == 8
+  claim never panics
+
   List.filled_by(4 * picture.side(), at => {
     (row, column) = (picture.rows[at / 4], at % 4 * 2)
     u8(16 * Int(row[column]) + Int(row.get(column + 1) else Color.green))
@@ -69,6 +137,9 @@ fn packed_picture(picture: Picture) -> List<u8> {
 // Like `unpacked_move`, this has an answer for any bytes. If they aren't just those that the answer
 // packs to, `made_from` refuses the code.
 fn unpacked_picture(bytes: [u8], side: Size) -> Picture {
+  proved require side <= 8 and bytes.size == 4 * side
+  claim never panics
+
   rows = List.filled_by(side, row => {
     List.filled_by(side, column => {
       pair = Int(bytes[4 * row + column / 2])

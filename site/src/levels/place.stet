@@ -34,6 +34,8 @@ pub fn Place.code(self) -> Text {
 pub proof fn code_reads_back(place: Place) {
   require if place is :numbered(number) { 1 <= number <= course.levels.size }
   claim Place.parse(place.code()) == place
+
+  if place is :made(made) { made_code.reads_back(made) }
 }
 
 pub fn Place.level(self) -> Level {

@@ -17,10 +17,21 @@ const wild_prefix = "eddies-moves/wild/"
 
 // A drawn pond is saved by name, as it is when it's solved.
 fn key_of(place: Place) -> Text {
+  claim result.starts_with(wild_prefix) == (place is not :numbered(_))
+
   match place {
-    :numbered(_) => "eddies-moves/drawn/{place.level().name}"
+    :numbered(_) => {
+      key = "eddies-moves/drawn/{place.level().name}"
+      prove not key.starts_with(wild_prefix) by { differ_at(key, wild_prefix, 13) }
+      key
+    }
     :wild(_, _) | :made(_) => "{wild_prefix}{place.code()}"
   }
+}
+
+proof fn differ_at(text: [u8], prefix: [u8], at: Size) {
+  require at < text.size and at < prefix.size and text[at] != prefix[at]
+  claim not text.starts_with(prefix)
 }
 
 fn kept_under(key: Str) -> Kept? { json.try_decode<Kept>(try Storage.get(:local, key)) }
@@ -43,6 +54,10 @@ pub fn game_at(place: Place, puzzle: Puzzle) -> Game {
 
 // Only a change of moves may call this, since another tab may have saved the same pond.
 pub fn keep(place: Place, game: Game) {
+  // No other pond can write or erase a drawn pond's moves.
+  claim before save(saved, _) { place is :numbered(_) or saved.starts_with(wild_prefix) }
+  claim before forget(erased) { place is :numbered(_) or erased.starts_with(wild_prefix) }
+
   key = key_of(place)
   if game.moves.is_empty() or game.verdict() == :solved { return forget(key) }
   others = if place is :numbered(_) { [] } else { wild_ponds_besides(key) }
@@ -60,6 +75,8 @@ data Entry { key: Text, serial: Int }
 
 // One that can't be read counts as the oldest.
 fn wild_ponds_besides(key: Str) -> List<Entry> {
+  claim every other in result { other.key.starts_with(wild_prefix) }
+
   Storage.keys(:local)
     .filter(other => other.starts_with(wild_prefix) and other != key)
     .map(other => Entry { key: other, serial: kept_under(other)?.serial else Int.min_value() })

@@ -78,6 +78,39 @@ proof fn drifting_narrows(last: [Whirlpool]) {
   prove every eddy in waiting_after(last) { eddy.size < widest(last) }
 }
 
+// No paddle is wider than 5, so a stroke keeps the water stirring for at most three drifts.
+pub proof fn has_few_moves(moves: [Move]) {
+  require every move in moves {
+    if move is :stroke(stroke) { stroke.size <= 5 }
+  }
+
+  require every at in 0..moves.size {
+    if moves[at] == :drift { not waiting_after(turns_on(moves[..at])).is_empty() }
+  }
+
+  claim widest(turns_on(moves)) <= 5
+  claim moves.size + max(widest(turns_on(moves)) - 2, 0) <= 4 * stroke_count(moves)
+
+  if moves.last() is some(latest) {
+    earlier = moves[..moves.size - 1]
+    last = turns_on(earlier)
+    prove every at in 0..earlier.size { earlier[..at] == moves[..at] }
+    has_few_moves(earlier)
+    shed_in_order_of_age(last)
+    permutation_map(
+      ranked(contenders(last, latest)),
+      contenders(last, latest),
+      aged => aged.whirlpool,
+    )
+    prove every eddy in waiting_after(last) { eddy.size < widest(last) }
+    prove every turn in next_turns(last, latest) { turn.size <= 5 }
+    if latest == :drift {
+      drifting_narrows(last)
+      prove widest(last) >= 3
+    }
+  }
+}
+
 // If no size of paddle is overused, then the strokes run out just when every size does.
 pub proof fn paddles_add_up(used: [Move], given: [Move]) {
   require every size: Int { paddle_count(used, size) <= paddle_count(given, size) }
