@@ -26,6 +26,7 @@ const end_of_moves: u8 = 255
 pub fn code_of(made: Made) -> Text {
   claim result.size <= 200
 
+  // The side, 32 bytes of picture, the moves, their end and the name come to at most 130 bytes.
   proof brief.has_few_moves(made.draft.moves)
   prove made.draft.moves.size <= 16
   prove made.draft.name.size <= 80
@@ -54,7 +55,6 @@ proof fn unseals(bytes: [u8]) {
 
   spec body = codec.base64_url(bytes)
   spec sum = Int(crc.crc32(0, body)).hex(8)
-  codec.base64_round_trip(bytes, codec.base64_url_safe)
   prove codec.from_base64_exact(body, codec.base64_url_safe) == bytes
   prove sealed(bytes).strip_prefix(prefix) is some(rest) and rest == "{body.size}-{body}{sum}"
   prove "{body.size}-{body}{sum}".cut('-') is (length, some(rest))
@@ -84,18 +84,12 @@ proof fn unpacks(draft: Draft) {
 proof fn picture_unpacks(picture: Picture) {
   require picture.side() == 7 or picture.side() == 8
   claim unpacked_picture(packed_picture(picture), picture.side()) == picture
-
-  spec back = unpacked_picture(packed_picture(picture), picture.side())
-  prove every row in 0..picture.side() {
-    every column in 0..picture.side() { back.rows[row][column] == picture.rows[row][column] }
-  }
 }
 
 fn sealed(bytes: [u8]) -> Text {
   claim if bytes.size <= 130 { result.size <= 200 }
 
   body = codec.base64_url(bytes)
-  prove Int(crc.crc32(0, body)).hex(8).size <= 16
   prove if body.size < 1000 { "{body.size}".size <= 3 }
   "{prefix}{body.size}-{body}{Int(crc.crc32(0, body)).hex(8)}"
 }

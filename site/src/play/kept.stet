@@ -22,6 +22,8 @@ fn key_of(place: Place) -> Text {
   match place {
     :numbered(_) => {
       key = "eddies-moves/drawn/{place.level().name}"
+
+      // They part at the "d" of "drawn".
       prove not key.starts_with(wild_prefix) by { differ_at(key, wild_prefix, 13) }
       key
     }

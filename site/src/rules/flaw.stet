@@ -90,7 +90,6 @@ fn first_calm_drift(side: Size, moves: [Move]) -> Size? {
   var water = Water(side, [])
   for at, move in moves {
     invariant water.side == side and last_turns(water.beats) == brief.turns_on(moves[..at])
-    invariant every earlier in 0..at { not is_calm_drift(moves, earlier) }
 
     if move == :drift and water.is_calm() { return at }
     water.advance(move)
