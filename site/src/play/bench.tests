@@ -23,6 +23,13 @@ test "the list of ponds opens the workshop, and the game waits behind it" {
   expect tab.address() == "/?pond=3" and status(tab) == "2 eddies will turn on your next move."
 }
 
+test "a pond that's opened from the workshop is as it was last saved, by any tab" {
+  tab = open_workshop()
+  stroke_at(open_pond("/?pond=1"), 3, 0, 0)
+  tab.click("Back to play")
+  expect status(tab) == "The water is still, with 8 leaves out of place."
+}
+
 test "a quick drag paints every cell that it crosses, and is undone at once" {
   set_time_limit(120s)
   tab = open_workshop()

@@ -14,13 +14,21 @@ pub const workshop_link: Href = "?workshop"
 
 pub live is_in_workshop = router.query("workshop") is not none
 
+// Coming from the workshop opens a pond afresh, even if it's the one that was last on show.
+var was_in_workshop = false
+
 task follow_address {
   restart on router.url
 
-  if @is_in_workshop { return }
+  if @is_in_workshop {
+    @was_in_workshop = true
+    return
+  }
+
   code = router.query("pond") else ""
   if Place.parse(code) is some(place) {
-    if place != session.place { session.open(place) }
+    if place != session.place or @was_in_workshop { session.open(place) }
+    @was_in_workshop = false
   } else {
     if not code.is_empty() { toasts.show("That link names no pond, so here is another.") }
     router.replace(link_to(:numbered(progress.next_unsolved(0) else 1)))
@@ -43,9 +51,6 @@ pub fn go_to_edit(made: Made) {
 pub fn finish_draft() {
   made = Made.finish(bench.draft) else return
   mine.put_first(made)
-
-  // The address wouldn't open this pond afresh if it's the one that was last played.
-  session.open(:made(made))
   router.push(link_to(:made(made)))
 }
 
