@@ -6,13 +6,14 @@ import ../rules/whirlpool { Spin }
 
 type Place = Int where 0 <= it <= 3
 type Width = Int where 3 <= it <= 5
-type Step = stroke(Width, Place, Place, Spin) | drift | undo | restart | watch(u8)
+type Step = stroke(Width, Place, Place, Spin) | drift | undo | swap | restart | watch(u8)
 
 fn take_step(edit game: Game, step: Step) {
   match step {
     :stroke(size, left, top, spin) => _ = game.play(:stroke(Whirlpool { left, top, size, spin }))
     :drift => _ = game.play(:drift)
     :undo => game.undo()
+    :swap => if game.swapped() is some(swapped) { game = swapped }
     :restart => game.restart()
     :watch(_) => {}
   }
@@ -50,6 +51,17 @@ test "a game that's resumed is at rest, as if it had been watched, and can be ru
   expect resumed.quarters == watched.quarters
   for _ in 0..500 { _ = resumed.advance([], 0.2) }
   expect resumed.pond == start
+}
+
+test "a swap runs just the last two moves back, and then forward in their new order" {
+  (kept, earlier, later) = (clockwise(2, 0, 0), clockwise(2, 1, 1), counterclockwise(2, 2, 1))
+  start = Pond(drawing("ROGW OGWV GWV. WV.R"))
+  var motion =
+    Motion.after(start, Water(4, [:stroke(kept), :stroke(earlier), :stroke(later)]).beats)
+  goal = Water(4, [:stroke(kept), :stroke(later), :stroke(earlier)]).beats
+  var seen = List<Whirlpool>()
+  for _ in 0..50 { seen.extend(motion.advance(goal, 0.1)) }
+  expect seen == [later.reversed(), earlier.reversed(), later, earlier]
 }
 
 test "whirlpools that overlap take turns, and one that's apart doesn't wait" {

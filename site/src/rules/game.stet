@@ -172,6 +172,17 @@ pub fn Game.undo(edit self) {
   _ = @moves.pop()
 }
 
+// The game as it would be if the last two moves had been made in the other order. It's none if
+// there's nothing to swap, if the game is won, or if the rules would refuse that order.
+pub fn Game.swapped(self) -> Game? {
+  [.., earlier, later] = @moves else return none
+  if earlier == later or @verdict() == :solved { return none }
+  var game = copy self
+  game.undo()
+  game.undo()
+  if game.play(later) and game.play(earlier) { game } else { none }
+}
+
 pub fn Game.restart(edit self) {
   claim identical(@puzzle, old @puzzle) and @moves.is_empty()
 

@@ -56,6 +56,41 @@ test "undo brings back the leaves, the eddies and the paddle" {
   expect game == Game(puzzle())
 }
 
+test "a swap exchanges the last two moves, whether they're strokes or drifts" {
+  (a, b, c) = (first, second, Move.stroke(clockwise(3, 0, 2)))
+  three_strokes = Puzzle(drawing(picture), [a, b, c])
+  (before, after): (List<Move>, List<Move>) = each(
+    ([a, b], [b, a]),
+    ([a, b, :drift], [a, :drift, b]),
+    ([a, :drift, b], [a, b, :drift]),
+    ([a, c, b], [a, b, c]),
+  )
+
+  expect played(three_strokes, before).swapped() == played(three_strokes, after)
+}
+
+test "there's no swap with fewer than two moves, with two the same, or after a win" {
+  moves: List<Move> = each([], [first], [first, :drift, :drift], [first, second])
+  expect played(puzzle(), moves).swapped() is none
+  expect played(Puzzle(drawing(picture), [first, first, second]), [first, first]).swapped() is none
+}
+
+test "there's no swap that would drift on calm water, or after the last stroke" {
+  three_strokes = Puzzle(drawing(picture), [first, second, second])
+  expect played(three_strokes, [first, :drift]).swapped() is none
+  expect played(three_strokes, [second, :drift, first, :drift]).swapped() is none
+  expect played(three_strokes, [first, :drift, second, :drift]).swapped() is not none
+  expect played(puzzle(), [first, :drift, second]).swapped() is none
+}
+
+test "there's no swap whose drift would win, and leave no turn for its stroke" {
+  (useful, needless) = (Move.stroke(clockwise(3, 0, 0)), Move.stroke(clockwise(3, 3, 3)))
+  corner =
+    Puzzle(drawing("ROG... WVR... GOW... ...... ...... ......"), [useful, needless, needless])
+  expect played(corner, [useful, :drift]).verdict() == :solved
+  expect played(corner, [useful, second, :drift]).swapped() is none
+}
+
 test "the forecast is where the leaves come to rest" {
   game = played(puzzle(), [first])
   other = Move.stroke(clockwise(3, 1, 1))
@@ -130,16 +165,20 @@ fn Model.rotate(edit self, square: ModelWhirlpool) {
 type Offset = Int where 0 <= it <= 3
 type Width = Int where 3 <= it <= 5
 
+const patchwork = "ROGWV.RO GWV.ROGW V.ROGWV. OGWV.ROG WV.ROGWV .ROGWV.R RGVOW.GR VW.GROWV"
+
+fn model_of(pond: Pond) -> Model {
+  Model { grid: pond.picture().letters().words().list().map(row => concat([row])) }
+}
+
+fn Model.letters(self) -> Text { @grid.map(row => row.utf8_lossy()).join(" ") }
+
 test "any moves leave the leaves as the plain model does" (
   tries: List<(Width, Offset, Offset, Bool)?>,
 ) {
-  patchwork = drawing("ROGWV.RO GWV.ROGW V.ROGWV. OGWV.ROG WV.ROGWV .ROGWV.R RGVOW.GR VW.GROWV")
   strokes = [5, 5, 4, 4, 3, 3].map(size => Move.stroke(clockwise(size, 1, 2)))
-  var game = Game(Puzzle(patchwork, strokes))
-  var model = Model {
-    grid: game.pond().picture().letters().words().list().map(row => concat([row])),
-  }
-
+  var game = Game(Puzzle(drawing(patchwork), strokes))
+  var model = model_of(game.pond())
   for tried in tries {
     if tried is some((size, left, top, is_clockwise)) {
       stroke = if is_clockwise {
@@ -156,7 +195,57 @@ test "any moves leave the leaves as the plain model does" (
 
     model.act()
     while game.strokes_left() == 0 and not model.waiting.is_empty() { model.act() }
-    expect game.pond().picture().letters() == model.grid.map(row => row.utf8_lossy()).join(" ")
+    expect game.pond().picture().letters() == model.letters()
     expect (game.verdict() == :stirring) == not model.waiting.is_empty()
+  }
+}
+
+// The model after `moves`, with this many paddles. It's none if a drift finds no eddy waiting.
+fn Model.after(self, moves: [Move], paddles: Int) -> Model? {
+  var model = copy self, paddles_left = paddles
+  for move in moves {
+    if move is :stroke(stroke) {
+      model.add(stroke.left, stroke.top, stroke.size, stroke.spin == :clockwise)
+      paddles_left -= 1
+    } else if model.waiting.is_empty() {
+      return none
+    }
+
+    model.act()
+    while paddles_left == 0 and not model.waiting.is_empty() { model.act() }
+  }
+
+  model
+}
+
+type Deed = stroke(Width, Offset, Offset) | drift | swap
+
+// No strokes that are tried here win, since the solution's have the other spin.
+test "any moves and swaps leave the leaves as the plain model does" (deeds: List<Deed>) {
+  strokes = [5, 4, 3, 3].map(size => Move.stroke(counterclockwise(size, 1, 2)))
+  var game = Game(Puzzle(drawing(patchwork), strokes)), moves = List<Move>()
+  start = model_of(game.pond())
+  for deed in deeds {
+    if deed == :swap {
+      var exchanged = copy moves
+      if moves.size >= 2 { exchanged.swap(moves.size - 2, moves.size - 1) }
+      expect (game.swapped() is none) == (exchanged == moves or start.after(exchanged, 4) is none)
+      swapped = game.swapped() else continue
+      expect swapped.swapped() == game
+      game = swapped
+      moves = exchanged
+    } else {
+      move: Move = if deed is :stroke(size, left, top) {
+        :stroke(clockwise(size, left, top))
+      } else {
+        :drift
+      }
+
+      if game.play(move) { moves.push(move) }
+    }
+
+    model = start.after(moves, 4) else panic("the game has drifted on calm water")
+    expect game.moves == moves and game.pond().picture().letters() == model.letters()
+    expect game.water().eddies.size == model.waiting.size
   }
 }
