@@ -211,6 +211,15 @@ main h2 {
   background: var(--card);
 }
 
+/* Five tools fit in one row only with each icon above its word. */
+.tools.stacked button {
+  flex-direction: column;
+  gap: 0.15rem;
+  padding-block: 0;
+  font-size: 0.8rem;
+  line-height: 1;
+}
+
 .standing {
   display: flex;
   align-items: center;

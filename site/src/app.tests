@@ -162,3 +162,16 @@ test "at 390 by 780 there's a margin below the last buttons, even with the longe
   expect status(tab).starts_with("Hint: undo") and tab.is_visible("Lift")
   expect tab.bounding_box(css(".tools")) == at_first
 }
+
+// The pond's widths are those that it had before there was a Swap.
+test "on each kind of screen, the five tools fit in one row and take nothing from the pond" {
+  set_time_limit(120s)
+  (width, height, pond_width) =
+    each((320, 568, 288.0), (390, 780, 360.0), (640, 360, 256.0), (1366, 650, 562.0))
+  tab = open_pond("/?pond=15", width: width, height: height)
+  expect tab.texts(css(".tools button")) == ["Drift", "Undo", "Swap", "Restart", "Hint"]
+  expect not tab.overflows_horizontally(css("html, .tools, .tools button"))
+  row = tab.bounding_box(css(".tools"))
+  expect tab.bounding_boxes(css(".tools button")).all(box => box.y == row.y and box.width >= 44.0)
+  expect row.height <= 42.0 and tab.bounding_box(css("#pond")).width == pond_width
+}

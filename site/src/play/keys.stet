@@ -2,7 +2,7 @@
 import widgets/shortcuts { Command, Listener }
 import ./session
 
-pub type Action = flip_spin | next_paddle | lift | drift | undo | restart | hint
+pub type Action = flip_spin | next_paddle | lift | drift | undo | swap | restart | hint
 
 pub live commands = [
   Command { id: Action.flip_spin, label: "Switch the spin", keys: "s" },
@@ -10,6 +10,7 @@ pub live commands = [
   Command { id: Action.lift, label: "Lift the paddle", keys: "escape" },
   Command { id: Action.drift, label: "Drift", keys: "d" },
   Command { id: Action.undo, label: "Undo", keys: "z" },
+  Command { id: Action.swap, label: "Swap", keys: "x" },
   Command { id: Action.restart, label: "Restart", keys: "r" },
   Command { id: Action.hint, label: "Hint", keys: "h" },
 ]
@@ -48,6 +49,7 @@ fn run(action: Action) {
     :lift => session.lift_paddle()
     :drift => session.drift()
     :undo => session.undo()
+    :swap => session.swap()
     :restart => session.restart()
     :hint => session.ask_for_hint()
   }

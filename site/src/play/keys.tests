@@ -131,3 +131,11 @@ test "the help lists Escape" {
   tab.click("How to play")
   expect tab.has_text(css(".keys"), "Lift the paddle") and tab.has_text(css(".keys"), "Esc")
 }
+
+test "the help lists Swap and its key, and says what it does" {
+  tab = open_pond()
+  tab.click("How to play")
+  at = tab.texts(css(".keys dt")).find("Swap") else panic("it isn't listed")
+  expect tab.texts(css(".keys dd"))[at] == "X"
+  expect tab.has_text(css("dialog ul"), "Swap exchanges your last two moves")
+}

@@ -30,6 +30,7 @@ pub live is_at_rest = @motion.has_reached(@water.beats)
 // The game knows its verdict at once, but the player isn't told until the leaves have stopped.
 pub live verdict: Verdict? = if @is_at_rest { some(@game.verdict()) } else { none }
 pub live is_over = @game.is_over()
+pub live can_swap = @game.swapped() is not none
 
 // The sizes of paddle that haven't been used up, from the smallest.
 pub live sizes_left = @game.sizes_left()
@@ -112,9 +113,19 @@ pub fn drift() { play(:drift) }
 
 fn play(move: Move) {
   if not @game.play(move) { return }
+  if not @sizes_left.has(@paddle.size) { choose_next_size() }
+  follow_up_move()
+}
+
+pub fn swap() {
+  @game = @game.swapped() else return
+  follow_up_move()
+}
+
+// A move has just been made, or made again by a swap, and it may have won.
+fn follow_up_move() {
   sound.wake()
   @hint = none
-  if not @sizes_left.has(@paddle.size) { choose_next_size() }
   kept.keep(@place, @game)
   if course.level_won_by(@game, @place) is some(won) { progress.record_solved(won) }
 }

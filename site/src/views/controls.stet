@@ -51,7 +51,7 @@ pub view SpinIcon(spin: Spin) {
 pub view Tools() {
   live is_at_start = session.game.moves.is_empty()
 
-  <div class="tools">
+  <div class="tools stacked">
     <button disabled={session.water.is_calm()} on.click={session.drift()}>
       <Icon name={icons.waves}/>
       "Drift"
@@ -59,6 +59,10 @@ pub view Tools() {
     <button disabled={@is_at_start} on.click={session.undo()}>
       <Icon name={icons.undo_2}/>
       "Undo"
+    </button>
+    <button disabled={not session.can_swap} on.click={session.swap()}>
+      <Icon name={icons.arrow_left_right}/>
+      "Swap"
     </button>
     <button disabled={@is_at_start} on.click={session.restart()}>
       <Icon name={icons.rewind}/>

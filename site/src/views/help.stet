@@ -32,6 +32,12 @@ pub view Help(on.close) {
         "The numbers on the water show the order, and mark two opposite corners of each square."
       </li>
       <li><b>"Drift"</b> " lets the eddies turn without a stroke, and it's free."</li>
+      if not travel.is_in_workshop {
+        <li>
+          <b>"Swap"</b>
+          " exchanges your last two moves, if they could have been made in the other order."
+        </li>
+      }
       <li>
         "The picture is "
         <b>"judged only in calm water"</b>
