@@ -164,6 +164,25 @@ test "tabs keep to their own games, and on one pond the last change is kept" {
   }
 }
 
+test "a swap changes only its own tab's game, and one that isn't saved leaves no older order" {
+  set_time_limit(120s)
+  tab = open_pond()
+  moves = [saved_stroke(4, 3, 1, spin: "counterclockwise"), saved_stroke(3, 2, 2)]
+  tab.store(:local, "eddies-moves/drawn/Duckling", saved_game(moves))
+  tab.visit("/?pond=7")
+  other = open_pond("/?pond=7")
+  press_and_watch(tab, "Swap")
+  expect status(other) == "The water is still, with 9 leaves out of place."
+  other.reload()
+  expect status(other) == "The water is still, with 12 leaves out of place."
+  tab.set_storage_full(true)
+  press_and_watch(tab, "Swap")
+  expect status(tab) == "The water is still, with 9 leaves out of place."
+  expect tab.texts(role(:alert)) == [warning]
+  tab.reload()
+  expect status(tab) == calm(15)
+}
+
 // Opens a gust, and makes one stroke there.
 fn stir_gust(tab: BrowserTab, seed: Int) {
   tab.visit("/?pond=gust-{seed}")
@@ -235,6 +254,20 @@ test "an undo makes a wild pond the latest, and a drawn pond takes no place amon
   expect kept_gusts(tab) == seeds_to(20, [])
   stir_gust(tab, 21)
   expect kept_gusts(tab) == seeds_to(21, [2])
+}
+
+test "a swap makes a wild pond the latest, and an X that's refused doesn't" {
+  set_time_limit(120s)
+  tab = open_with_twenty_gusts()
+  moves = saved_game([saved_stroke(3, 0, 0), saved_stroke(4, 1, 1)])
+  tab.store(:local, "eddies-moves/wild/gust-7", moves)
+  for seed in [7, 1] {
+    tab.visit("/?pond=gust-{seed}")
+    tab.press("x")
+  }
+
+  stir_gust(tab, 21)
+  expect kept_gusts(tab) == seeds_to(21, [1])
 }
 
 test "a wild pond that's restarted, won or unreadable isn't one of the twenty" {
