@@ -169,6 +169,13 @@ pub spec fn Standing.is_by_the_rules(self) -> Bool {
   }
 }
 
+// The same puzzle, with the last two moves in each other's places.
+pub spec fn Standing.exchanged(self) -> Standing {
+  count = @moves.size
+  if count < 2 { return self }
+  Standing { puzzle: @puzzle, moves: @moves[..count - 2] + [@moves[count - 1], @moves[count - 2]] }
+}
+
 // Whether `line` could be played from here, and would win.
 pub spec fn Standing.is_won_by(self, line: [Move]) -> Bool {
   move = line.first() else return @is_won()

@@ -175,12 +175,53 @@ pub fn Game.undo(edit self) {
 // The game as it would be if the last two moves had been made in the other order. It's none if
 // there's nothing to swap, if the game is won, or if the rules would refuse that order.
 pub fn Game.swapped(self) -> Game? {
+  spec other = @standing().exchanged()
+  claim (result is not none)
+    == (other.moves != @moves and not @standing().is_won() and other.is_by_the_rules())
+  claim if result is some(game) {
+    identical(game.puzzle, @puzzle) and game.moves == other.moves
+  }
+
+  // No move is lost or added, and no paddle is gained or spent.
+  claim if result is some(game) {
+    is_permutation(game.moves, @moves)
+      and every size: Int { paddle_count(game.moves, size) == paddle_count(@moves, size) }
+  }
+
   [.., earlier, later] = @moves else return none
   if earlier == later or @verdict() == :solved { return none }
   var game = copy self
   game.undo()
   game.undo()
   if game.play(later) and game.play(earlier) { game } else { none }
+}
+
+// Unless it has won, a second swap gives back exactly the game that there was.
+pub proof fn swaps_back(game: Game) {
+  claim if game.swapped() is some(once) and not once.standing().is_won() {
+    once.swapped() is some(twice)
+      and identical(twice.puzzle, game.puzzle)
+      and twice.moves == game.moves
+  }
+}
+
+// The rules never stand in the way of two strokes, since the eddies of one are still waiting for
+// the other.
+pub proof fn strokes_swap(game: Game) {
+  claim if game.moves is [.., :stroke(earlier), :stroke(later)] and later.size >= 3 {
+    (game.swapped() is not none) == (earlier != later and not game.standing().is_won())
+  }
+
+  if game.moves is [.., :stroke(earlier), :stroke(later)] and later.size >= 3 {
+    before = game.moves[..game.moves.size - 2]
+    brief.stroke_stirs(before, later, game.side())
+    prove Standing { puzzle: game.puzzle, moves: before }.is_legal(:stroke(earlier))
+    prove Standing { puzzle: game.puzzle, moves: before }.is_legal(:stroke(later))
+    between = Standing { puzzle: game.puzzle, moves: before + [Move.stroke(later)] }
+    prove not between.is_out_of_strokes()
+    prove between.is_legal(:stroke(earlier))
+    prove game.standing().exchanged().is_by_the_rules()
+  }
 }
 
 pub fn Game.restart(edit self) {
