@@ -83,12 +83,6 @@ pub proof fn stroke_stirs(moves: [Move], stroke: Whirlpool, side: Size) {
   require stroke.size >= 3 and stroke.is_within(side)
   claim not waiting_after(turns_on(moves + [Move.stroke(stroke)])).is_empty()
 
-  last = turns_on(moves)
-  all = contenders(last, :stroke(stroke))
-  prove turns_on(moves + [Move.stroke(stroke)]) == next_turns(last, :stroke(stroke))
-  permutation_map(ranked(all), all, aged => aged.whirlpool)
-  prove all.map(aged => aged.whirlpool).has(stroke)
-  prove next_turns(last, :stroke(stroke)).has(stroke)
   prove not eddies_of(stroke).is_empty()
 }
 
