@@ -63,3 +63,52 @@ All of it was on the built site in Chromium.
   draft, and finishing a pond while the other deletes one. Coming Back from another page.
 
 Sound, a pen, a screen reader and other browsers weren't tried.
+
+## 2027-01-09, at 4dbb269
+
+A second review of the same code, which looked where the first didn't. No new bug was found. The
+first review's two bugs and five questions still stand.
+
+### For the owner to decide
+
+Each of these was seen, and may be what's wanted.
+
+1. **After a reload in the workshop, "Back to play" goes to pond 1.** Win pond 1, open a Storm, make
+   a stroke, and choose "Make a pond". "Back to play" returns to the storm. Go in again and reload,
+   and it opens pond 1, which is neither the pond that was left nor the first unsolved one. The
+   storm's moves are kept, but no list has wild ponds, so only the browser's history leads back to it.
+2. **A double click on a move's ✕ removes two moves.** In the workshop, add four strokes, and
+   double-click or double-tap the ✕ of move 1. Moves 1 and 2 both go, since the second slides under
+   the pointer. Two Undos bring them back, if the maker notices before a reload.
+3. **The letter keys do nothing on a Russian keyboard layout.** On pond 9, the keys in the places of
+   S and H, which type ы and р, don't switch the spin or give a hint. The buttons still do both. This
+   was tried with simulated key presses.
+
+### What was tried
+
+All of it was on the built site in Chromium, with simulated input.
+
+- **The workshop:** about 1,150 random drags, strokes, drifts, removals, resizes, names, Undos, Clears
+  and Edits, by mouse and by finger, against a model written for this review. The status, the start,
+  the name and whether Undo was enabled agreed after each. The 29 ponds that were finished on the way
+  showed the draft's picture, and were won by its moves.
+- **Awkward input:** a pen in play and in the workshop, two fingers, a cancelled touch, both mouse
+  buttons, a drag that ends off the pond, and turning the phone in mid-drag. Double presses on Stroke,
+  Drift, Undo, Edit, Delete and "Make a pond". A held Enter, keys after the focused button is disabled,
+  and a name that's composed past its limit by an input method.
+- **The drawn ponds' advice and hints,** by trying every game on ponds 1 to 14. Ponds 5 and 13 do need
+  their drift, and pond 2 its spin. Every way to win uses the solution's own strokes.
+- **The hint's gap,** that it can say to undo when there's still a way to win. On gusts 1 to 40, it
+  never did after a first stroke that could win. It did on a made pond with one red leaf, after one of
+  the first strokes that could win. That costs only a stroke made again.
+- **The draft and storage:** a tab that's frozen, or left and come Back to, while another changes the
+  draft. Another tab shrinking the pond in mid-drag. Winning with storage full and then making room.
+- **Layout:** the workshop, the three dialogs, a hint and a name of 20 Ws, at 33 phone, tablet and
+  desktop sizes. Nothing overlapped or scrolled sideways. On phones, "Waterwheel" in the list and "With
+  this stroke" run up to 7 pixels past their boxes. Play is readable in forced colors.
+- **Sound,** by logging the notes: one for each turn and four for a win, and none on an undo, after a
+  reload or when it's off. Each control in play, the list and the workshop has an accessible name.
+- **Size:** 450 wild ponds each opened jumbled, in under 0.1 s. With 300 in My ponds, the list opens in
+  1.2 s. Going in and out of the workshop 150 times left no nodes or drawing loops behind.
+
+Nobody has listened to the sound, or tried a real pen, a screen reader or another browser.
