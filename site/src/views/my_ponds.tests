@@ -63,6 +63,46 @@ test "Edit copies a pond over the draft, which Undo brings back" {
   expect tab.count(css("#moves li")) == 0 and listed(tab) == ["Kite"]
 }
 
+const question = "Replace your draft?"
+
+test "Edit asks before it replaces an unfinished draft, and a no changes nothing" {
+  set_time_limit(180s)
+  tab = open_draft(kite())
+  tab.click("Finish")
+  tab.back()
+  tab.click("Clear")
+  tab.type("Name", "Boat")
+  for column in 0..2 { paint_cell(tab, column, 0) }
+  tab.visit("/?pond=9")
+  tab.click("Ponds")
+  tab.click("Edit Kite")
+  expect tab.is_visible(question)
+  if each(false, true) { tab.press("escape") } else { tab.click("Cancel") }
+  expect not tab.is_visible(question) and tab.is_focused("Edit Kite")
+  expect tab.address() == "/?pond=9"
+  tab.click("Make a pond")
+  tab.reload()
+  expect tab.value("Name") == "Boat"
+  for control in ["Ponds", "Edit Kite", "Replace"] { tab.click(control) }
+  expect draft_picture(tab) == kite_picture and tab.value("Name") == "Kite"
+  tab.click("Undo")
+  expect draft_picture(tab).starts_with("RR..... .......") and tab.value("Name") == "Boat"
+}
+
+test "Edit asks nothing while the draft is blank, or My ponds has what it would finish as" {
+  set_time_limit(120s)
+  tab = open_draft(kite())
+  tab.click("Finish")
+  tab.back()
+  for control in ["Clear", "Ponds", "Edit Kite"] { tab.click(control) }
+  expect not tab.is_visible(question) and tab.value("Name") == "Kite"
+  tab.type("Name", "")
+  for control in ["Finish", "Ponds", "Edit Kite"] { tab.click(control) }
+  expect not tab.is_visible(question) and tab.value("Name") == "Kite"
+  for control in ["Ponds", "Delete Kite", "Delete", "Edit Untitled"] { tab.click(control) }
+  expect tab.is_visible(question)
+}
+
 test "opening a link doesn't add to My ponds or touch the draft" {
   tab = open_draft(kite(name: "Mine"))
   draft = tab.stored(:local, "eddies-draft")
