@@ -2,6 +2,7 @@ import icons { Icon }
 import widgets/dialog
 import widgets/toasts
 import ./levels/course
+import ./play/bench
 import ./play/keys
 import ./play/mine
 import ./play/preferences
@@ -23,6 +24,11 @@ claim before progress.record_solved(level) { course.level_won_by returned some(l
 
 // One of My ponds is deleted only after a yes.
 claim before mine.delete(_) { dialog.confirm returned true }
+
+// Another draft takes this one's place only after a yes, or if nothing would be lost.
+claim before bench.replace_with(_) {
+  dialog.confirm returned true or bench.can_spare_draft returned true
+}
 
 type Overlay = ponds | help
 

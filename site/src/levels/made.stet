@@ -21,6 +21,13 @@ pub fn Made.of(draft: Draft) -> Made? {
 
 // It's none if the draft has a flaw.
 pub fn Made.finish(draft: Draft) -> Made? {
+  // The pond has all that the draft had, so a draft that it came from can be got back.
+  claim if result is some(made) {
+    made.draft.name == draft.title()
+      and made.draft.picture == draft.picture
+      and made.draft.moves == draft.moves
+  }
+
   var titled = copy draft
   titled.rename(draft.title())
   Made.of(titled)

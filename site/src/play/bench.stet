@@ -2,10 +2,12 @@
 import storage
 import extra/undo
 import ../levels/draft { Draft }
+import ../levels/made { Made }
 import ../rules/flaw { flaw_in }
 import ../rules/picture { Color }
 import ../rules/water { Move }
 import ../rules/whirlpool { Cell }
+import ./mine
 
 // Typing isn't a step, so only a step that replaced the name brings one back.
 data Step { before: Draft, has_replaced_name: Bool = false }
@@ -30,7 +32,7 @@ fn forget_steps() {
 }
 
 // Makes `next` the draft, as one step.
-pub fn replace_with(next: Draft) {
+fn step_to(next: Draft) {
   if next == @draft { return }
   @history.record(Step { before: @draft, has_replaced_name: next.name != @draft.name })
   @is_in_drag = false
@@ -40,7 +42,7 @@ pub fn replace_with(next: Draft) {
 fn change(make_change: fn(edit Draft)) {
   var next = copy @draft
   make_change(edit next)
-  replace_with(next)
+  step_to(next)
 }
 
 pub fn undo() {
@@ -51,7 +53,15 @@ pub fn undo() {
   @saved.set(step.before)
 }
 
-pub fn clear() { replace_with(Draft.blank()) }
+pub fn clear() { step_to(Draft.blank()) }
+
+// Whether nothing would be lost with the draft. This asks storage, which any tab may have changed.
+pub fn can_spare_draft() -> Bool {
+  @draft == Draft.blank() or (Made.finish(@draft) is some(made) and mine.has(made))
+}
+
+// No other function lets a draft in from outside, so app.stet has its claim about this one.
+pub fn replace_with(other: Draft) { step_to(other) }
 
 pub fn rename(typed: Str) {
   var next = copy @draft
@@ -72,6 +82,6 @@ pub fn paint(cells: [Cell], color: Color) {
   var next = copy @draft
   for cell in cells { next.paint(cell, color) }
   if next == @draft { return }
-  if @is_in_drag { @saved.set(next) } else { replace_with(next) }
+  if @is_in_drag { @saved.set(next) } else { step_to(next) }
   @is_in_drag = true
 }

@@ -19,6 +19,8 @@ pub fn all() -> List<Made> {
   keys().sorted_by(serial_under).reversed().filter_map(key => made_from(key[prefix.size..]))
 }
 
+pub fn has(made: Made) -> Bool { Storage.get(:local, key_of(made)) is not none }
+
 pub fn put_first(made: Made) {
   _ = saving.save(key_of(made), "{saving.next_serial(keys().map(serial_under))}")
 }

@@ -1,6 +1,10 @@
+import json
 import test_tabs { BrowserTab, css, role }
 import ../helpers { draft_picture, open_draft, open_pond, paint_cell, status, stroke_at }
-import ../levels/helpers as drafts { finished, kite, kite_code, kite_picture }
+import ../levels/draft { Draft }
+import ../levels/helpers as drafts {
+  drafted, finished, grown_kite, kite, kite_code, kite_moves, kite_picture,
+}
 import ../levels/made_code { code_of }
 
 with test_tabs
@@ -100,6 +104,51 @@ test "Edit asks nothing while the draft is blank, or My ponds has what it would 
   for control in ["Finish", "Ponds", "Edit Kite"] { tab.click(control) }
   expect not tab.is_visible(question) and tab.value("Name") == "Kite"
   for control in ["Ponds", "Delete Kite", "Delete", "Edit Untitled"] { tab.click(control) }
+  expect tab.is_visible(question)
+}
+
+test "Edit asks about a draft that differs in any way from a blank one and from My ponds" {
+  set_time_limit(180s)
+  green = Draft.blank().picture.letters()
+  tab = open_draft(kite())
+  tab.click("Finish")
+  for (draft, is_asked) in [
+    (kite(name: " Kite "), false),
+    (kite(name: "kite"), true),
+    (drafted("Kite", kite_picture.replace_first(".", "R"), kite_moves), true),
+    (drafted("Kite", grown_kite, kite_moves), true),
+    (drafted("Kite", kite_picture, kite_moves[..1]), true),
+    (drafted("Kite", kite_picture, kite_moves + [:drift]), true),
+    (drafted("", green, []), false),
+    (drafted("Boat", green, []), true),
+    (drafted("", green.replace_first(".", "R"), []), true),
+    (drafted("", green, kite_moves[..1]), true),
+  ] {
+    tab.store(:local, "eddies-draft", json.encode(draft))
+    for control in ["Ponds", "Edit Kite"] { tab.click(control) }
+    expect tab.is_visible(question) == is_asked
+    if is_asked {
+      for control in ["Cancel", "Close"] { tab.click(control) }
+    }
+
+    expect tab.stored(:local, "eddies-draft") == json.encode(if is_asked { draft } else { kite() })
+  }
+}
+
+test "Edit asks if the draft's pond was never saved, or has gone without this tab hearing" {
+  set_time_limit(120s)
+  tab = open_draft(kite(name: "Other"))
+  tab.click("Finish")
+  tab.back()
+  tab.type("Name", "Kite")
+  is_full = each(false, true)
+  tab.set_storage_full(is_full)
+  for control in ["Finish", "Ponds"] { tab.click(control) }
+  if not is_full {
+    tab.store(:local, "eddies-mine/{kite_code}", none, is_heard: false)
+  }
+
+  tab.click("Edit Other")
   expect tab.is_visible(question)
 }
 
