@@ -2,6 +2,7 @@ import icons { Icon }
 import storage
 import widgets/dialog
 import ../levels/made { Made }
+import ../play/bench
 import ../play/mine
 import ../play/travel
 import ./mosaic { Mosaic }
@@ -9,6 +10,18 @@ import ./mosaic { Mosaic }
 pub view MyPonds(on.choose) {
   var ponds = mine.all()
   live other_tabs = storage.watch(mine.prefix, on.outside_change: @ponds = mine.all())
+
+  action ask_to_edit(made: Made) {
+    skip if running
+
+    question = "Replace your draft?"
+    detail = "It isn't in My ponds, and “{made.draft.name}” will take its place in the workshop."
+    if bench.can_spare_draft()
+        or await dialog.confirm(question, detail: detail, accept: "Replace", is_destructive: true) {
+      travel.go_to_edit(made)
+      await on.choose()
+    }
+  }
 
   action ask_to_delete(made: Made) {
     skip if running
@@ -34,14 +47,7 @@ pub view MyPonds(on.choose) {
           <Mosaic picture={made.draft.picture} label=""/>
           <bdi>{name}</bdi>
         </a>
-        <button
-          class="ghost"
-          aria-label="Edit {name}"
-          on.click={
-            travel.go_to_edit(made)
-            on.choose()
-          }
-        >
+        <button class="ghost" aria-label="Edit {name}" on.click={ask_to_edit(made)}>
           <Icon name={icons.pencil}/>
           <span class="wide-only">"Edit"</span>
         </button>

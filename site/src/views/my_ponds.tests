@@ -60,6 +60,7 @@ test "Edit copies a pond over the draft, which Undo brings back" {
   if each(false, true) { tab.click("Back to play") }
   tab.click("Ponds")
   tab.click("Edit Kite")
+  tab.click("Replace")
   expect draft_picture(tab) == kite_picture and tab.value("Name") == "Kite"
   expect tab.count(css("#moves li")) == 3
   tab.click("Undo")
