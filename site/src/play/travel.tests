@@ -1,5 +1,5 @@
-import test_tabs { css }
-import ../helpers { follow_hints, open_pond, painted_leaves, status, tiles }
+import test_tabs { BrowserTab, css }
+import ../helpers { follow_hints, open_pond, painted_leaves, status, stroke_at, tiles }
 
 with test_tabs
 
@@ -69,4 +69,29 @@ test "a damaged link passes over the ponds that are solved" {
   follow_hints(tab)
   tab.visit("/?pond=1.")
   expect tab.texts(css("main h2")) == ["Daisy"] and tab.is_visible(no_such_pond)
+}
+
+fn make_a_pond(tab: BrowserTab) {
+  for control in ["Ponds", "Make a pond"] { tab.click(control) }
+}
+
+test "Back to play returns to this tab's storm after a reload, whatever another tab has played" {
+  set_time_limit(120s)
+  tab = open_pond()
+  follow_hints(tab)
+  tab.visit("/?pond=storm-5")
+  for control in ["Hint", "Stroke"] { tab.click(control) }
+  make_a_pond(tab)
+  stroke_at(open_pond("/?pond=9"), 3, 0, 0)
+  for _ in 0..2 { tab.reload() }
+  tab.click("Back to play")
+  expect tab.address() == "/?pond=storm-5"
+  expect status(tab) == "2 eddies will turn on your next move."
+}
+
+test "in a tab that has shown no pond, Back to play opens the first unsolved, with no notice" {
+  follow_hints(open_pond())
+  tab = open_pond("/?workshop")
+  tab.click("Back to play")
+  expect tab.address() == "/?pond=2" and not tab.is_visible(no_such_pond)
 }
