@@ -1,5 +1,7 @@
-import test_tabs { BrowserTab, css }
+import random
+import test_tabs { BrowserTab, css, role }
 import ../helpers { follow_hints, open_pond, painted_leaves, status, stroke_at, tiles }
+import ../levels/helpers as drafts { kite_code }
 
 with test_tabs
 
@@ -90,8 +92,72 @@ test "Back to play returns to this tab's storm after a reload, whatever another 
 }
 
 test "in a tab that has shown no pond, Back to play opens the first unsolved, with no notice" {
+  set_time_limit(120s)
   follow_hints(open_pond())
   tab = open_pond("/?workshop")
+  tab.click("Back to play")
+  expect tab.address() == "/?pond=2" and not tab.is_visible(no_such_pond)
+}
+
+// With pond 1 solved, an address with no pond or a damaged one shows pond 2.
+const routes: List<(Text, Text)> = [
+  ("/?pond=1", "1"),
+  ("/?pond=9", "9"),
+  ("/?pond=gust-3", "gust-3"),
+  ("/?pond={kite_code}", kite_code),
+  ("/", "2"),
+  ("/?pond=16", "2"),
+]
+
+test "wherever two tabs wander, Back to play leads to the pond that its own tab showed last" {
+  set_time_limit(180s)
+  follow_hints(open_pond())
+  tabs = [open_pond("/?workshop"), open_pond("/?workshop")]
+  var last_shown: List<Text> = ["2", "2"]
+  var rng = random.new(each(1, 2))
+  for _ in 0..12 {
+    at = rng.below(2)
+    tab = tabs[at]
+    match rng.below(4) {
+      0 => tab.reload()
+      1 => {
+        for control in ["Ponds", "3. Toadstool"] { tab.click(control) }
+        last_shown[at] = "3"
+        tab.back()
+      }
+      else => {
+        (address, code) = routes[rng.below(routes.size)]
+        tab.visit(address)
+        last_shown[at] = code
+        if rng.below(2) == 0 { make_a_pond(tab) } else { tab.visit("/?workshop") }
+      }
+    }
+
+    for number, code in last_shown {
+      expect tabs[number].attribute("Back to play", "href") == "?pond={code}"
+    }
+  }
+}
+
+test "a pond that the browser can't remember is forgotten at a reload, as is the one before it" {
+  set_time_limit(120s)
+  tab = open_pond("/?pond=9")
+  tab.set_storage_full(true)
+  for control in ["Ponds", "3. Toadstool"] { tab.click(control) }
+  make_a_pond(tab)
+  expect tab.attribute("Back to play", "href") == "?pond=3" and tab.count(role(:alert)) == 0
+  tab.reload()
+  tab.click("Back to play")
+  expect tab.address() == "/?pond=1" and not tab.is_visible(no_such_pond)
+}
+
+test "if the pond that a tab remembers can't be read, Back to play opens the first unsolved" {
+  set_time_limit(120s)
+  tab = open_pond()
+  follow_hints(tab)
+  make_a_pond(tab)
+  tab.store(:session, "eddies-last-shown", "storm-", is_heard: false)
+  tab.reload()
   tab.click("Back to play")
   expect tab.address() == "/?pond=2" and not tab.is_visible(no_such_pond)
 }
