@@ -86,7 +86,7 @@ view Masthead() {
       <span class="wide-only">"How to play"</span>
     </button>
     if travel.is_in_workshop {
-      <a class="button ghost" aria-label="Back to play" href={travel.link_to(session.place)}>
+      <a class="button ghost" aria-label="Back to play" href={travel.play_link}>
         <Icon name={icons.arrow_left}/>
         <span class="wide-only">"Back to play"</span>
       </a>

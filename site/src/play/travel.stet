@@ -6,6 +6,7 @@ import ../levels/made { Made }
 import ../levels/place { Place }
 import ../levels/wild { Weather }
 import ./bench
+import ./last_shown
 import ./mine
 import ./progress
 import ./session
@@ -13,6 +14,11 @@ import ./session
 pub const workshop_link: Href = "?workshop"
 
 pub live is_in_workshop = router.query("workshop") is not none
+
+live first_unsolved = Place.numbered(progress.next_unsolved(0) else 1)
+
+// Where the workshop leads back to.
+pub live play_link = link_to(last_shown.place else @first_unsolved)
 
 // Coming from the workshop opens a pond afresh, even if it's the one that was last on show.
 var was_in_workshop = false
@@ -29,9 +35,18 @@ task follow_address {
   if Place.parse(code) is some(place) {
     if place != session.place or @was_in_workshop { session.open(place) }
     @was_in_workshop = false
+    last_shown.remember(place)
   } else {
     if not code.is_empty() { toasts.show("That link names no pond, so here is another.") }
-    router.replace(link_to(:numbered(progress.next_unsolved(0) else 1)))
+    router.replace(link_to(@first_unsolved))
+  }
+}
+
+// Back can wake this page as it was, after the tab has loaded others that showed other ponds.
+task catch_up_on_waking {
+  loop {
+    await Window.wait_for(["pageshow"])
+    if @is_in_workshop { last_shown.read_again() } else { last_shown.remember(session.place) }
   }
 }
 
