@@ -157,3 +157,31 @@ test "whatever is waiting, the numbers are the order in which the rules would ac
   expect cells.size == 2 * turns.size
   for (number, column, row) in cells { expect turns[number - 1].covers(Cell { column, row }) }
 }
+
+const tangle: List<Move> = [
+  :stroke(clockwise(5, 0, 0)), :stroke(clockwise(4, 1, 2)), :stroke(clockwise(3, 1, 1)),
+]
+
+// A number's disk is 0.4 of a cell wide.
+fn expect_none_covered(tags: [Tag]) {
+  for at, tag in tags {
+    for other in tags[..at] {
+      expect (tag.middle.x - other.middle.x).hypot(tag.middle.y - other.middle.y) >= 0.4
+    }
+  }
+}
+
+test "among fourteen eddies on pond 15, each number shows twice, and none covers another" {
+  for aimed in [none, some(clockwise(3, 1, 1))] {
+    scene = scene_after(tangle, aimed)
+    tags = scene.order_tags(scene.eddy_outlines())
+    expect tags.map(tag => tag.number).sorted()
+      == List.filled_by(if aimed is none { 28 } else { 30 }, at => at / 2 + 1)
+    expect_none_covered(tags)
+  }
+
+  for (number, column, row) in numbered_cells(scene_after(tangle, none)) {
+    if number == 9 { expect 2 <= column <= 3 and 2 <= row <= 3 }
+    if number == 13 { expect 1 <= column <= 2 and 1 <= row <= 2 }
+  }
+}
