@@ -7,7 +7,7 @@ import ../rules/water { Move }
 import ../rules/whirlpool { Cell, Whirlpool }
 import ./leaves { paint_leaf }
 import ./millpond
-import ./outlines { Tag, outlines_of }
+import ./outlines { outlines_of, tags_of }
 import ./sprites { leaf_sprites }
 import ./swirls
 
@@ -34,11 +34,8 @@ fn Easel.paint_moves(self, pen: CanvasRenderingContext2D) {
     numbers.push(at + 1)
   }
 
-  var tags = List<Tag>()
-  for at, outline in outlines_of(strokes) {
-    swirls.paint_outline(pen, outline, @time)
-    outline.add_tags(numbers[at], edit tags)
-  }
-
+  outlines = outlines_of(strokes)
+  for outline in outlines { swirls.paint_outline(pen, outline, @time) }
+  tags = tags_of(List.filled_by(outlines.size, at => (numbers[at], outlines[at])))
   for tag in tags { swirls.paint_tag(pen, tag) }
 }

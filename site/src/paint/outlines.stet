@@ -51,12 +51,22 @@ fn share_an_edge(a: Whirlpool, b: Whirlpool) -> Bool {
 // right.
 pub data Tag { number: Int, tint: Text, middle: Point, way: F64 }
 
-// Adds the outline's two tags, clear of those that are there already.
-pub fn Outline.add_tags(self, number: Int, edit tags: List<Tag>) {
-  for way in [-1.0, 1.0] {
-    middle = @free_spot(way, tags)
-    tags.push(Tag { number, tint: @tint, middle, way })
+// The tags for outlines that have these numbers. An earlier outline has first choice of place.
+pub fn tags_of(numbered: [(Int, Outline)]) -> List<Tag> {
+  // No number covers another.
+  claim every later in 0..result.size {
+    every earlier in 0..later { are_apart(result[later].middle, result[earlier].middle) }
   }
+
+  var tags = List<Tag>()
+  for (number, outline) in numbered {
+    for way in [-1.0, 1.0] {
+      middle = outline.free_spot(way, tags)
+      tags.push(Tag { number, tint: outline.tint, middle, way })
+    }
+  }
+
+  tags
 }
 
 // The corner itself, or else the nearest place along one of its two sides that hides no number.

@@ -8,7 +8,7 @@ import ../rules/whirlpool { Whirlpool }
 import ./celebration
 import ./leaves { paint_leaf }
 import ./millpond
-import ./outlines { Outline, Tag, outlines_of }
+import ./outlines { Outline, Tag, outlines_of, tags_of }
 import ./species { species_of }
 import ./sprites { leaf_sprites }
 import ./swirls
@@ -87,17 +87,15 @@ fn Scene.eddy_outlines(self) -> List<Outline> { outlines_of(Beat(@motion.waiting
 fn Scene.order_tags(self, eddies: [Outline]) -> List<Tag> {
   // A stroke is the youngest, so it acts after the eddies of its own size.
   before_stroke = eddies.count(eddy => eddy.square.size >= (@aimed?.size else 0))
-  var tags = List<Tag>()
+  var numbered = List<(Int, Outline)>()
   for at, eddy in eddies {
-    eddy.add_tags(if at < before_stroke { at + 1 } else { at + 2 }, edit tags)
+    numbered.push((if at < before_stroke { at + 1 } else { at + 2 }, eddy))
   }
 
   if @aimed is some(stroke) and not eddies.is_empty() {
-    Outline { square: stroke, tint: "white", inset: swirls.inset_of(stroke) }.add_tags(
-      before_stroke + 1,
-      edit tags,
-    )
+    outline = Outline { square: stroke, tint: "white", inset: swirls.inset_of(stroke) }
+    numbered.push((before_stroke + 1, outline))
   }
 
-  tags
+  tags_of(numbered)
 }

@@ -185,3 +185,36 @@ test "among fourteen eddies on pond 15, each number shows twice, and none covers
     if number == 13 { expect 1 <= column <= 2 and 1 <= row <= 2 }
   }
 }
+
+// These strokes leave fourteen eddies, which is the most there can be, and keep them close
+// together.
+test "in any crowd, each number shows by both of its square's corners, and none is covered" (
+  squares: [(u8, u8, Spin); 4],
+) {
+  for sizes in [[5, 4, 3], [5, 4, 4], [5, 5, 3], [5, 5, 5]] {
+    strokes = List.filled_by(4, at => {
+      (left, top, spin) = squares[at]
+      Whirlpool { left: Int(left) % 3, top: Int(top) % 3, size: sizes.get(at) else 3, spin }
+    })
+
+    for aimed in [none, some(strokes[3])] {
+      scene = scene_after(strokes[..3].map(stroke => Move.stroke(stroke)), aimed)
+      move = if aimed is some(stroke) { Move.stroke(stroke) } else { Move.drift }
+      tags = scene.order_tags(scene.eddy_outlines())
+      expect_none_covered(tags)
+      for at, square in Beat(scene.motion.waiting(), move).turns {
+        expect_both_corners_marked(square, tags.filter(tag => tag.number == at + 1))
+      }
+    }
+  }
+}
+
+// Each disk lies wholly in the square, and one is on each side of the diagonal between the corners.
+fn expect_both_corners_marked(square: Whirlpool, tags: [Tag]) {
+  (size, slack) = (F64(square.size), 0.000001)
+  spots = tags.map(tag => (tag.middle.x - F64(square.left), tag.middle.y - F64(square.top)))
+  expect spots.size == 2
+  for (x, y) in spots { expect min(x, y) >= 0.2 and max(x, y) <= size - 0.2 }
+  expect spots.any(((x, y)) => x + y <= size + slack)
+  expect spots.any(((x, y)) => x + y >= size - slack)
+}
