@@ -36,6 +36,6 @@ fn Easel.paint_moves(self, pen: CanvasRenderingContext2D) {
 
   outlines = outlines_of(strokes)
   for outline in outlines { swirls.paint_outline(pen, outline, @time) }
-  tags = tags_of(List.filled_by(outlines.size, at => (numbers[at], outlines[at])))
-  for tag in tags { swirls.paint_tag(pen, tag) }
+  numbered = List.filled_by(outlines.size, at => (numbers[at], outlines[at]))
+  swirls.paint_tags(pen, tags_of(numbered))
 }

@@ -5,9 +5,11 @@ import ../rules/whirlpool { Whirlpool }
 
 // These are in cells.
 pub const tag_width = 0.4
+const least_inset = 0.01
 const first_inset = 0.07
 const widest_lane = 0.11
 const all_lanes = 0.3
+const search_step = 0.05
 
 // Gold is left for the hint, and white for the paddle.
 const tints: List<Text> = [
@@ -49,7 +51,7 @@ fn share_an_edge(a: Whirlpool, b: Whirlpool) -> Bool {
 
 // A number that's tucked into a corner of its outline. `way` is -1 at top left and 1 at bottom
 // right.
-pub data Tag { number: Int, tint: Text, middle: Point, way: F64 }
+pub data Tag { number: Int, square: Whirlpool, tint: Text, middle: Point, way: F64 }
 
 // The tags for outlines that have these numbers. An earlier outline has first choice of place.
 pub fn tags_of(numbered: [(Int, Outline)]) -> List<Tag> {
@@ -58,34 +60,81 @@ pub fn tags_of(numbered: [(Int, Outline)]) -> List<Tag> {
     every earlier in 0..later { are_apart(result[later].middle, result[earlier].middle) }
   }
 
-  var tags = List<Tag>()
+  // Those with no room on their lines wait in their corners, and move once the rest are placed.
+  var tags = List<Tag>(), waiting = List<Tag>()
   for (number, outline) in numbered {
     for way in [-1.0, 1.0] {
-      middle = outline.free_spot(way, tags)
-      tags.push(Tag { number, tint: outline.tint, middle, way })
+      tag = Tag {
+        number,
+        square: outline.square,
+        tint: outline.tint,
+        middle: outline.corner(way),
+        way,
+      }
+
+      if outline.spot_on_line(way, tags, waiting) is some(middle) {
+        tags.push(Tag { ..tag, middle })
+      } else {
+        waiting.push(tag)
+      }
     }
+  }
+
+  for tag in waiting {
+    if tag.spot_in_square(tags) is some(middle) { tags.push(Tag { ..tag, middle }) }
   }
 
   tags
 }
 
-// The corner itself, or else the nearest place along one of its two sides that hides no number.
-fn Outline.free_spot(self, way: F64, tags: [Tag]) -> Point {
+// How far across and down from the square's middle a tag in the outline's corner is.
+fn Outline.reach(self) -> F64 { F64(@square.size) / 2.0 - @inset - tag_width / 2.0 }
+
+fn Outline.corner(self, way: F64) -> Point {
   middle = middle_of(@square)
-  reach = F64(@square.size) / 2.0 - @inset - tag_width / 2.0
-  corner = Point { x: middle.x + way * reach, y: middle.y + way * reach }
+  Point { x: middle.x + way * @reach(), y: middle.y + way * @reach() }
+}
+
+// The corner itself, or else the nearest place along one of its two sides that hides no number.
+fn Outline.spot_on_line(self, way: F64, tags: [Tag], waiting: [Tag]) -> Point? {
+  claim if result is some(spot) { is_clear(spot, tags) }
+
+  corner = @corner(way)
   var slid = 0.0
-  while slid <= 2.0 * reach {
+  while slid <= 2.0 * @reach() {
     across = Point { ..corner, x: corner.x - way * slid }
     down = Point { ..corner, y: corner.y - way * slid }
     for spot in [across, down] {
-      if tags.all(tag => are_apart(spot, tag.middle)) { return spot }
+      if is_clear(spot, tags) and is_clear(spot, waiting) { return spot }
     }
 
-    slid += 0.05
+    slid += search_step
   }
 
-  corner
+  none
 }
+
+// The nearest place to the square's own corner, anywhere in the square, that hides no number.
+fn Tag.spot_in_square(self, tags: [Tag]) -> Point? {
+  claim if result is some(spot) { is_clear(spot, tags) }
+
+  outermost = Outline { square: @square, tint: @tint, inset: least_inset }
+  (corner, width) = (outermost.corner(@way), 2.0 * outermost.reach())
+  var slid = 0.0
+  while slid <= 2.0 * width {
+    var down = max(slid - width, 0.0)
+    while down <= min(slid, width) {
+      spot = Point { x: corner.x - @way * (slid - down), y: corner.y - @way * down }
+      if is_clear(spot, tags) { return spot }
+      down += search_step
+    }
+
+    slid += search_step
+  }
+
+  none
+}
+
+fn is_clear(spot: Point, tags: [Tag]) -> Bool { tags.all(tag => are_apart(spot, tag.middle)) }
 
 fn are_apart(a: Point, b: Point) -> Bool { (a.x - b.x).hypot(a.y - b.y) >= tag_width }

@@ -77,7 +77,7 @@ fn Scene.paint_next_move(self, pen: CanvasRenderingContext2D) {
   for outline in eddies { swirls.paint_outline(pen, outline, @time) }
   if @hint is some(:play(:stroke(hinted))) { swirls.paint_hint(pen, hinted, @time) }
   if @aimed is some(stroke) { swirls.paint_aim(pen, stroke, @time) }
-  for tag in @order_tags(eddies) { swirls.paint_tag(pen, tag) }
+  swirls.paint_tags(pen, @order_tags(eddies))
 }
 
 // The aim has no say in these, so they keep their colors and lines as the paddle moves.

@@ -1,6 +1,7 @@
+import codec
 import test_tabs { TestColor, css, wait }
 import ../helpers {
-  aim_at, has_line_at, let_water_rest, open_pond, painted_leaves, pixels, stroke_at,
+  aim_at, has_line_at, let_water_rest, open_pond, painted_leaves, pixels, status, stroke_at,
 }
 import ../levels/course
 import ../rules/helpers as strokes { clockwise }
@@ -188,7 +189,7 @@ test "among fourteen eddies on pond 15, each number shows twice, and none covers
 
 // These strokes leave fourteen eddies, which is the most there can be, and keep them close
 // together.
-test "in any crowd, each number shows by both of its square's corners, and none is covered" (
+test "in any crowd, each number shows twice in its square, and none is covered" (
   squares: [(u8, u8, Spin); 4],
 ) {
   for sizes in [[5, 4, 3], [5, 4, 4], [5, 5, 3], [5, 5, 5]] {
@@ -197,24 +198,70 @@ test "in any crowd, each number shows by both of its square's corners, and none 
       Whirlpool { left: Int(left) % 3, top: Int(top) % 3, size: sizes.get(at) else 3, spin }
     })
 
-    for aimed in [none, some(strokes[3])] {
-      scene = scene_after(strokes[..3].map(stroke => Move.stroke(stroke)), aimed)
-      move = if aimed is some(stroke) { Move.stroke(stroke) } else { Move.drift }
-      tags = scene.order_tags(scene.eddy_outlines())
-      expect_none_covered(tags)
-      for at, square in Beat(scene.motion.waiting(), move).turns {
-        expect_both_corners_marked(square, tags.filter(tag => tag.number == at + 1))
-      }
+    moves = strokes[..3].map(stroke => Move.stroke(stroke))
+    for aimed in [none, some(strokes[3])] { expect_all_marked(scene_after(moves, aimed)) }
+  }
+}
+
+test "in a crowd that leaves an aim no room to spare, each number still shows twice" {
+  moves = [5, 4, 3].map(size => Move.stroke(clockwise(size, 3, 3)))
+  expect_all_marked(scene_after(moves, clockwise(3, each(2..=5), each(2..=5))))
+}
+
+fn expect_all_marked(scene: Scene) {
+  tags = scene.order_tags(scene.eddy_outlines())
+  expect_none_covered(tags)
+  move = if scene.aimed is some(stroke) { Move.stroke(stroke) } else { Move.drift }
+  for at, square in Beat(scene.motion.waiting(), move).turns {
+    (size, slack) = (F64(square.size), 0.000001)
+    spots = tags
+      .filter(tag => tag.number == at + 1)
+      .map(tag => (tag.middle.x - F64(square.left), tag.middle.y - F64(square.top)))
+
+    // Both disks lie wholly in the square.
+    expect spots.size == 2
+    for (x, y) in spots { expect min(x, y) >= 0.2 and max(x, y) <= size - 0.2 }
+
+    // Each is in its corner's half of the square, unless an aim has taken the last room there.
+    if scene.aimed is none {
+      expect spots.any(((x, y)) => x + y <= size + slack)
+      expect spots.any(((x, y)) => x + y >= size - slack)
     }
   }
 }
 
-// Each disk lies wholly in the square, and one is on each side of the diagonal between the corners.
-fn expect_both_corners_marked(square: Whirlpool, tags: [Tag]) {
-  (size, slack) = (F64(square.size), 0.000001)
-  spots = tags.map(tag => (tag.middle.x - F64(square.left), tag.middle.y - F64(square.top)))
-  expect spots.size == 2
-  for (x, y) in spots { expect min(x, y) >= 0.2 and max(x, y) <= size - 0.2 }
-  expect spots.any(((x, y)) => x + y <= size + slack)
-  expect spots.any(((x, y)) => x + y >= size - slack)
+test "the numbers that have room on their lines stay there, whichever others have none" {
+  scene = scene_after(tangle, none)
+  spots = scene.order_tags(scene.eddy_outlines()).filter(tag => tag.number is 9 | 13 | 14)
+  expect spots.map(tag => "{tag.number}: {tag.middle.x.to_fixed(2)} {tag.middle.y.to_fixed(2)}")
+    == [
+      "9: 2.47 2.47", "9: 3.53 3.53", "13: 1.47 1.47", "14: 3.13 3.43", "13: 2.79 2.79",
+      "14: 2.81 2.21",
+    ]
+}
+
+// In the second crowd, one tag's square corner reaches as far as another's number.
+test "in a crowd, every disk is painted whole" {
+  set_time_limit(120s)
+  moves: List<Move> =
+    each(tangle, [tangle[0], :stroke(clockwise(4, 1, 0)), :stroke(clockwise(3, 1, 0))])
+  tab = open_pond("/?pond=15")
+  tab.set_reduced_motion(true)
+  for move in moves {
+    :stroke(stroke) = move else continue
+    tab.click(css("button[aria-label^='{stroke.size} by']"))
+    stroke_at(tab, stroke.size, stroke.left, stroke.top, side: 8)
+  }
+
+  tab.hover("Ponds")
+  wait(400ms)
+  expect status(tab) == "14 eddies will turn on your next move."
+  scene = scene_after(moves, none)
+  for tag in scene.order_tags(scene.eddy_outlines()) {
+    rgb = codec.from_hex(tag.tint[1..]) else panic("a tint is written in hex")
+    tint = TestColor { r: rgb[0], g: rgb[1], b: rgb[2] }
+    for (across, down) in [(-0.125, -0.125), (0.125, -0.125), (-0.125, 0.125), (0.125, 0.125)] {
+      expect has_line_at(tab, tag.middle.x + across, tag.middle.y + down, tint, side: 8)
+    }
+  }
 }

@@ -99,18 +99,26 @@ pub fn paint_foam(pen: CanvasRenderingContext2D, turn: Turn) {
   pen.restore()
 }
 
-pub fn paint_tag(pen: CanvasRenderingContext2D, tag: Tag) {
+// Each is a disk with one square corner, which lies on the outline. The corners all go first, since
+// one may reach as far as the next disk.
+pub fn paint_tags(pen: CanvasRenderingContext2D, tags: [Tag]) {
+  for tag in tags {
+    reach = tag.way * tag_width / 2.0
+    pen.fill_style = tag.tint
+    pen.fill_rect(tag.middle.x, tag.middle.y, reach, reach)
+  }
+
+  for tag in tags { paint_disk(pen, tag) }
+}
+
+fn paint_disk(pen: CanvasRenderingContext2D, tag: Tag) {
   // Browsers won't draw a font that's a fraction of a unit high, so this is drawn large and shrunk.
   pen.save()
   pen.translate(tag.middle.x, tag.middle.y)
   pen.scale(0.01, 0.01)
-
-  // It's a disk with one square corner, which lies on the outline.
   radius = 50.0 * tag_width
   pen.begin_path()
-  pen.arc(0, 0, radius, tag.way * tau / 4.0, tag.way * tau / 4.0 + tau * 0.75)
-  pen.line_to(tag.way * radius, tag.way * radius)
-  pen.close_path()
+  pen.arc(0, 0, radius, 0, tau)
   pen.fill_style = tag.tint
   pen.fill()
   pen.font = "600 28px system-ui, sans-serif"
