@@ -93,6 +93,36 @@ test "the name's field takes twenty code points and no more" {
   }
 }
 
+const mill = "The old mill at dusk"
+
+// Selects `count` characters of the name, after its first `from`.
+fn select_in_name(tab: BrowserTab, from: Int, count: Int) {
+  tab.press_in("Name", "home")
+  for _ in 0..from { tab.press("right") }
+  for _ in 0..count { tab.press("shift+right") }
+}
+
+test "typing or pasting into a full name takes only the letters that were selected" {
+  set_time_limit(120s)
+  tab = open_workshop()
+  tab.type("Name", mill)
+  select_in_name(tab, 0, 0)
+  for key in ["M", "y"] { tab.press(key) }
+  expect tab.value("Name") == mill
+  tab.reload()
+  expect tab.value("Name") == mill
+  select_in_name(tab, 4, 3)
+  tab.paste("Name", "ancient")
+  expect tab.value("Name") == "The anc mill at dusk"
+
+  // The caret is just after what went in.
+  tab.press("backspace")
+  expect tab.value("Name") == "The an mill at dusk"
+  tab.press("ctrl+a")
+  tab.paste("Name", "The old mill at dusk in winter")
+  expect tab.value("Name") == mill
+}
+
 test "the draft outlasts a reload, and opens blank if it can't be read" {
   set_time_limit(120s)
   tab = open_workshop()
