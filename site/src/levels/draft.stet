@@ -5,14 +5,11 @@ import ../rules/picture { Color, Picture }
 import ../rules/puzzle { Puzzle, stroke_sizes }
 import ../rules/water { Move, Water }
 import ../rules/whirlpool { Cell }
+import ./name { Name }
 
 pub const sides = [7, 8]
 pub const paddle_sizes = [3, 4, 5]
 pub const most_strokes = 4
-const longest_name = 20
-
-// It's kept as it was typed, so that a space can be followed by another word.
-pub type Name = Text where unicode.trim(it).char_count() <= longest_name
 
 pub type Draft {
   pub readonly name: Name,
@@ -60,9 +57,7 @@ pub fn Draft.title(self) -> Text {
   if trimmed.is_empty() { "Untitled" } else { trimmed }
 }
 
-pub fn Draft.rename(edit self, typed: Str) {
-  @name = Name.of(typed) else unicode.trim(typed).first_chars(longest_name)
-}
+pub fn Draft.rename(edit self, name: Name) { @name = name }
 
 pub fn Draft.paint(edit self, cell: Cell, color: Color) {
   require cell.is_within(@side())

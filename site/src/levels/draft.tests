@@ -1,6 +1,7 @@
 import ../rules/helpers as rules { drawing }
 import ./helpers { drafted, grown_kite, kite, kite_moves, kite_picture, longest_moves }
 import ./level { clockwise }
+import ./name { Field }
 
 test "a cell takes the color that it's painted, and no other does" {
   var draft = Draft.blank()
@@ -53,7 +54,7 @@ test "a name is trimmed in any script, and cut at twenty code points" {
   )
 
   var draft = Draft.blank()
-  draft.rename(typed)
+  draft.rename(Field { before: typed, after: "" }.fitted("").text())
   expect draft.title() == title
 }
 

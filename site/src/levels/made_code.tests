@@ -6,6 +6,7 @@ import ./helpers {
   drafted, finished, grown_kite, kite, kite_code, kite_moves, kite_picture, longest_moves,
 }
 import ./level { clockwise }
+import ./name { Field }
 
 const alphabet = "ABCDEFGHIJKLMNOPQRSTUVWXYZabcdefghijklmnopqrstuvwxyz0123456789-_"
 
@@ -93,7 +94,7 @@ test "any draft without a flaw finishes, and its link opens just that pond" (
 ) {
   var draft = Draft.blank()
   side = if is_large { 8 } else { 7 }
-  draft.rename(name)
+  draft.rename(Field { before: name, after: "" }.fitted("").text())
   draft.resize(side)
   for at in 0..side * side {
     draft.paint(Cell { column: at % side, row: at / side }, colors[at])

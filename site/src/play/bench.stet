@@ -3,6 +3,7 @@ import storage
 import extra/undo
 import ../levels/draft { Draft }
 import ../levels/made { Made }
+import ../levels/name { Name }
 import ../rules/flaw { flaw_in }
 import ../rules/picture { Color }
 import ../rules/water { Move }
@@ -63,9 +64,9 @@ pub fn can_spare_draft() -> Bool {
 // No other function lets a draft in from outside, so app.stet has its claim about this one.
 pub fn replace_with(other: Draft) { step_to(other) }
 
-pub fn rename(typed: Str) {
+pub fn rename(name: Name) {
   var next = copy @draft
-  next.rename(typed)
+  next.rename(name)
   @saved.set(next)
 }
 

@@ -2,6 +2,7 @@
 import icons { Icon }
 import widgets/toasts
 import ../levels/draft { Draft, paddle_sizes, sides }
+import ../levels/name { Field }
 import ../paint/species { species_of }
 import ../play/bench
 import ../play/hand
@@ -62,10 +63,16 @@ pub view Workshop() {
   </main>
 }
 
-// The field's own `maxlength` would count an emoji twice, so it's the draft that cuts a name short.
+// The field's own `maxlength` would count an emoji twice, and the spaces that are trimmed too.
 view NameField() {
   // If the field held a Name, it would keep text that's too long from the handler.
   live typed: Text = bench.draft.name
+
+  fn take_edit(text: Str, event: TextEvent) {
+    (_, caret) = event.selection else panic("a text field has a selection")
+    field = Field { before: text[..caret], after: text[caret..] }.fitted(bench.draft.name)
+    bench.rename(field.text())
+  }
 
   <input
     aria-label="Name"
@@ -73,7 +80,7 @@ view NameField() {
     dir="auto"
     autocomplete="off"
     value={@typed}
-    on.input={bench.rename(value)}
+    on.input={take_edit(value, event)}
   />
 }
 
