@@ -23,3 +23,27 @@ test "as much of the new text goes in as fits, and only what was selected goes o
   expect unicode.trim(field.text()) == unicode.trim(before + added.first_chars(most) + after)
   if most == added.char_count() { expect field.before == before + added }
 }
+
+test "spaces at either end take no room, but a cut leaves none past the limit" {
+  (name, before, after, fitted) = each(
+    ("", "The old mill at dusk in winter", "", "The old mill at dusk"),
+    ("", "  The old mill at dusk in winter", "", "  The old mill at dusk"),
+    ("The old mill at dusk", "The old mill at dusk ", "", "The old mill at dusk "),
+    ("The old mill at dusk ", "The old mill at dusk i", "", "The old mill at dusk "),
+    ("The old mill at dusk", "My ", "The old mill at dusk", ""),
+    ("The old mill at dusk", "The  ", "old mill at dusk", "The "),
+  )
+
+  expect Field { before, after }.fitted(name) == Field { before: fitted, after }
+}
+
+test "new text is cut at its end, though an input method has left the caret inside it" {
+  edited = Field { before: "The 亜意", after: "うえお mill at dusk" }
+  expect edited.fitted("The old mill at dusk")
+    == Field { before: "The 亜意う", after: " mill at dusk" }
+}
+
+test "whatever an edit leaves in the field, it's made to fit" (parts: [List<u8>; 3]) {
+  name = Name.of(spelled(parts[0])) else return
+  expect fits(Field { before: spelled(parts[1]), after: spelled(parts[2]) }.fitted(name).text())
+}

@@ -68,19 +68,30 @@ view NameField() {
   // If the field held a Name, it would keep text that's too long from the handler.
   live typed: Text = bench.draft.name
 
+  // If the last edit was cut short, this is the text up to the end of what went in.
+  var before_cut: Text? = none
+
+  fn place_caret() { Window.place_caret("name", @before_cut else return) }
+
   fn take_edit(text: Str, event: TextEvent) {
     (_, caret) = event.selection else panic("a text field has a selection")
     field = Field { before: text[..caret], after: text[caret..] }.fitted(bench.draft.name)
     bench.rename(field.text())
+    @before_cut = if field.text() != text { field.before } else { none }
+
+    // An input method keeps its text and its caret until it's done.
+    if not event.is_composing { place_caret() }
   }
 
   <input
+    id="name"
     aria-label="Name"
     placeholder="Untitled"
     dir="auto"
     autocomplete="off"
     value={@typed}
     on.input={take_edit(value, event)}
+    on.compositionend={place_caret()}
   />
 }
 
