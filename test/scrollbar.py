@@ -37,3 +37,18 @@ with Tab() as tab:
         for size in [(683, 330), (667, 375), (640, 360)]:
             seen = measure(tab, *size)
             assert seen["scrollbar"] == 15 and fits(seen), (query, size, seen)
+
+        # These lie on both sides of each size at which the layout changes, and between them.
+        for width in [320, 360, 480, 607, 608, 640, 700, 768, 769, 844, 930, 1024, 1025, 1366]:
+            for height in [300, 390, 480, 544, 545, 704, 705, 900]:
+                seen = measure(tab, width, height)
+                assert fits(seen), (query, width, height, seen)
+
+    # Where scrollbars take up no room, the pond has all that it can.
+    ponds = [(683, 330, 299), (667, 375, 283), (640, 360, 256), (844, 390, 382)]
+    tab.ask("Emulation.setScrollbarsHidden", hidden=True)
+    for query in ["?pond=15", "?workshop"]:
+        tab.visit(query)
+        for width, height, pond in ponds:
+            seen = measure(tab, width, height)
+            assert seen["scrollbar"] == 0 and seen["pond"] == pond and fits(seen), (query, seen)
