@@ -23,6 +23,7 @@ body {
 }
 
 .millpond {
+  /* The panel takes 25.25rem of the 28, and the rest leaves room for a scrollbar. */
   --pond-width: clamp(20rem, min(100dvh - 5.5rem, 100vw - 28rem), 56rem);
   width: fit-content;
   min-height: 100dvh;
@@ -251,12 +252,12 @@ main h2 {
 }
 
 dialog {
-  width: min(38rem, 100vw - 1.5rem);
+  width: min(38rem, 100% - 1.5rem);
   max-width: none;
 }
 
 dialog.confirm {
-  width: min(26rem, 100vw - 1.5rem);
+  width: min(26rem, 100% - 1.5rem);
   overflow-wrap: anywhere;
 }
 
@@ -400,7 +401,8 @@ dialog.confirm {
 /* On a phone that's on its side, the pond takes the whole height, to the left of everything else. */
 @media (orientation: landscape) and (max-height: 34rem) and (min-width: 38rem) {
   .millpond {
-    --pond-width: min(100dvh - 0.5rem, 100vw - 24rem);
+    /* Wherever this is used, 100% is the width that's left beside a scrollbar, which 100vw isn't. */
+    --pond-width: min(100dvh - 0.5rem, 100% - 24rem);
     width: calc(var(--pond-width) + 23.5rem);
     padding-left: calc(var(--pond-width) + 0.75rem);
   }
