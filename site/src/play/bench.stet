@@ -58,6 +58,7 @@ pub fn clear() { step_to(Draft.blank()) }
 
 // Whether nothing would be lost with the draft. This asks storage, which any tab may have changed.
 pub fn can_spare_draft() -> Bool {
+  @saved.read_again()
   @draft == Draft.blank() or (Made.finish(@draft) is some(made) and mine.has(made))
 }
 

@@ -153,6 +153,23 @@ test "Edit asks if the draft's pond was never saved, or has gone without this ta
   expect tab.is_visible(question)
 }
 
+test "Edit asks about a draft that this tab hasn't heard of, or couldn't save" {
+  set_time_limit(120s)
+  tab = open_draft(kite())
+  tab.click("Finish")
+  tab.back()
+  tab.click("Clear")
+  if each(false, true) {
+    tab.store(:local, "eddies-draft", json.encode(kite(name: "Boat")), is_heard: false)
+  } else {
+    tab.set_storage_full(true)
+    tab.type("Name", "Boat")
+  }
+
+  for control in ["Ponds", "Edit Kite", "Replace", "Undo"] { tab.click(control) }
+  expect tab.value("Name") == "Boat"
+}
+
 test "opening a link doesn't add to My ponds or touch the draft" {
   tab = open_draft(kite(name: "Mine"))
   draft = tab.stored(:local, "eddies-draft")
