@@ -1,20 +1,17 @@
 import test_tabs { css, wait }
 import ./helpers {
-  aim_at, let_water_rest, open_pond, painted_leaves, pixels, status, stroke_at, tiles,
+  aim_at, calm, heart, jumbled_heart, let_water_rest, lost, open_pond, painted_leaves, pixels,
+  status, stroke_at, tiles, won,
 }
 
 with test_tabs
-
-const heart = ".RR.RR. RWRRRRR RWRRRRR RRRRRRR .RRRRR. ..RRR.. ...R..."
-const jumbled_heart = ".RR.RR. RWRRRRR RWRRRRR RRRRRRR .RRR... ..RRRR. ...RR.."
-const won = "The water is still, and the picture is whole."
 
 test "the first screen shows a jumbled heart, and the picture that's wanted" {
   tab = open_pond()
   expect tab.texts(css("h2")) == ["Heart"]
   expect tiles(tab, "#target", 7) == heart
   expect painted_leaves(tab, 7) == jumbled_heart
-  expect status(tab) == "Calm water, with 4 leaves out of place."
+  expect status(tab) == calm(4)
 }
 
 test "one clockwise click mends the heart" {
@@ -28,7 +25,7 @@ test "a stroke in the wrong place misses, and Try again puts every leaf back" {
   tab = open_pond()
   stroke_at(tab, 3, 0, 0)
   expect painted_leaves(tab, 7) == "RW..RR. RRRRRRR RWRRRRR RRRRRRR .RRR... ..RRRR. ...RR.."
-  expect status(tab) == "The water is still, with 8 leaves out of place."
+  expect status(tab) == lost(8)
   expect tab.is_disabled("3 by 3 paddle, 0 left")
   tab.click("Try again")
   let_water_rest(tab)
@@ -78,7 +75,7 @@ test "the verdict waits for the leaves, and an undo in the middle of a turn runs
   tab.click("Undo")
   let_water_rest(tab)
   expect painted_leaves(tab, 7) == jumbled_heart
-  expect status(tab) == "Calm water, with 4 leaves out of place."
+  expect status(tab) == calm(4)
 }
 
 test "the sound stays off after a reload, and the game plays without it" {

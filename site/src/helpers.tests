@@ -1,8 +1,19 @@
-// Ways to read the page back, as a player would see it.
+// Ways to work the page and read it back, as a player would. Columns and rows count from 0.
 import json
 import test_tabs { BrowserTab, TestColor, becomes_true, css, open_blank_tab, wait }
 import ./levels/draft { Draft }
 import ./rules/water { Move }
+
+pub const heart = ".RR.RR. RWRRRRR RWRRRRR RRRRRRR .RRRRR. ..RRR.. ...R..."
+pub const jumbled_heart = ".RR.RR. RWRRRRR RWRRRRR RRRRRRR .RRR... ..RRRR. ...RR.."
+
+pub const warning = "Your changes couldn't be saved on this device. Dismiss"
+pub const two_waiting = "2 eddies will turn on your next move."
+pub const won = "The water is still, and the picture is whole."
+
+pub fn lost(misplaced: Int) -> Text { "The water is still, with {misplaced} leaves out of place." }
+
+pub fn calm(misplaced: Int) -> Text { "Calm water, with {misplaced} leaves out of place." }
 
 // Frames are slow in a test's browser, and nothing that's tested depends on how many there are.
 pub fn open_pond(
@@ -53,11 +64,26 @@ pub fn paint_cell(tab: BrowserTab, column: Int, row: Int, side: Int = 7) {
   stroke_at(tab, 1, column, row, side: side)
 }
 
-pub fn add_move(tab: BrowserTab, move: Move, side: Int = 7) {
-  :stroke(stroke) = move else return tab.click("Add drift")
-  tab.click("{stroke.size} by {stroke.size} paddle")
-  tab.click(if stroke.spin == :clockwise { "Clockwise" } else { "Counterclockwise" })
-  stroke_at(tab, stroke.size, stroke.left, stroke.top, side: side)
+// Plays these moves, or adds them in the workshop. It leaves the paddle lifted, and the water at
+// rest.
+pub fn make_moves(tab: BrowserTab, moves: [Move], side: Int = 7) {
+  for move in moves {
+    if move is :stroke(stroke) {
+      tab.click(css("[aria-label^='{stroke.size} by {stroke.size} paddle']"))
+      tab.click(if stroke.spin == :clockwise { "Clockwise" } else { "Counterclockwise" })
+      stroke_at(tab, stroke.size, stroke.left, stroke.top, side: side)
+    } else {
+      tab.click(css(".tools button", text: "Drift"))
+    }
+  }
+
+  tab.press("escape")
+  let_water_rest(tab)
+}
+
+// `keys` has a space between one key's name and the next.
+pub fn press_all(tab: BrowserTab, keys: Str) {
+  for key in keys.words() { tab.press(key) }
 }
 
 // Opens the workshop on a draft that was saved earlier.
@@ -82,6 +108,15 @@ pub fn follow_hints(tab: BrowserTab) {
 }
 
 pub fn status(tab: BrowserTab) -> Text { tab.texts(css(".standing p")).join("") }
+
+// Clicks a button, and gives the water time to come to rest.
+pub fn status_after(tab: BrowserTab, button: Str) -> Text {
+  tab.click(button)
+  let_water_rest(tab)
+  status(tab)
+}
+
+pub fn forecast(tab: BrowserTab) -> Text { tab.texts(css("#forecast figcaption")).join("") }
 
 // Whether the canvas has a line of this color at a point, which is given in cells.
 pub fn has_line_at(tab: BrowserTab, x: F64, y: F64, color: TestColor, side: Int = 7) -> Bool {

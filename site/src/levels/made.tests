@@ -1,6 +1,9 @@
 import json
 import test_tabs { BrowserTab, css }
-import ../helpers { follow_hints, open_pond, painted_leaves, status, stroke_at, tiles }
+import ../helpers {
+  calm, follow_hints, lost, make_moves, open_pond, painted_leaves, status, stroke_at, tiles,
+  two_waiting, won,
+}
 import ./course
 import ./helpers as drafts { drafted, finished, kite, kite_code, kite_moves, kite_picture }
 import ./level { clockwise }
@@ -8,15 +11,7 @@ import ./made_code { code_of }
 
 with test_tabs
 
-const won = "The water is still, and the picture is whole."
-
 fn link_to(draft: Draft) -> Text { "/?pond={code_of(finished(draft))}" }
-
-fn make_first_stroke(tab: BrowserTab) {
-  tab.click("3 by 3 paddle, 1 left")
-  tab.click("Counterclockwise")
-  stroke_at(tab, 3, 2, 2)
-}
 
 test "the kite's link opens it in a browser with nothing saved, and it plays like any other" {
   set_time_limit(120s)
@@ -25,20 +20,20 @@ test "the kite's link opens it in a browser with nothing saved, and it plays lik
   expect tab.texts(css("[aria-label=Paddle] button")) == ["3×3 1 left", "4×4 1 left"]
   expect tiles(tab, "#target", 7) == kite_picture
   expect painted_leaves(tab, 7) == "...WG.. ..ROG.. .RVGGO. ...RV.. ...V... ...W... ..W...."
-  expect status(tab) == "Calm water, with 8 leaves out of place."
+  expect status(tab) == calm(8)
   expect tab.stored_keys(:local).is_empty()
-  make_first_stroke(tab)
+  make_moves(tab, kite_moves[..1])
   tab.click("Drift")
   tab.reload()
-  expect status(tab) == "Calm water, with 7 leaves out of place."
+  expect status(tab) == calm(7)
   expect tab.address() == "/?pond={kite_code}"
   stroke_at(tab, 4, 1, 0)
   expect status(tab) == won
   tab.click("Restart")
-  make_first_stroke(tab)
+  make_moves(tab, kite_moves[..1])
   tab.click("Clockwise")
   stroke_at(tab, 4, 1, 0)
-  expect status(tab) == "The water is still, with 9 leaves out of place."
+  expect status(tab) == lost(9)
 }
 
 test "winning an exact copy of a drawn pond leaves that pond's moves and mark alone" {
@@ -46,7 +41,7 @@ test "winning an exact copy of a drawn pond leaves that pond's moves and mark al
   tab = open_pond("/?pond=1")
   stroke_at(tab, 3, 0, 0)
   tab.visit(link_to(drafted("Heart", course.levels[0].drawing, [clockwise(3, 4, 4)])))
-  expect status(tab) == "Calm water, with 4 leaves out of place." and tab.is_disabled("Undo")
+  expect status(tab) == calm(4) and tab.is_disabled("Undo")
   stroke_at(tab, 3, 4, 4)
   expect status(tab) == won
   tab.click("Ponds")
@@ -54,7 +49,7 @@ test "winning an exact copy of a drawn pond leaves that pond's moves and mark al
   tab.click("Close")
   tab.click("Next pond")
   expect tab.address() == "/?pond=1"
-  expect status(tab) == "The water is still, with 8 leaves out of place."
+  expect status(tab) == lost(8)
 }
 
 test "a made pond leads to the first unsolved drawn pond, or else a gust" {
@@ -73,7 +68,7 @@ test "a made pond leads to the first unsolved drawn pond, or else a gust" {
 test "made ponds that differ in name, picture or moves keep separate games" {
   set_time_limit(120s)
   tab = open_pond("/?pond={kite_code}")
-  make_first_stroke(tab)
+  make_moves(tab, kite_moves[..1])
   for other in [
     kite(name: "kite"),
     drafted("Kite", kite_picture.replace("..W....", "..W...V"), kite_moves),
@@ -84,7 +79,7 @@ test "made ponds that differ in name, picture or moves keep separate games" {
   }
 
   tab.visit("/?pond={kite_code}")
-  expect status(tab) == "2 eddies will turn on your next move."
+  expect status(tab) == two_waiting
 }
 
 test "a name is shown as plain text, and a damaged code gets the notice" {

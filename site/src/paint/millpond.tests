@@ -1,9 +1,7 @@
 import test_tabs { BrowserTab, css, wait }
-import ../helpers { open_pond, painted_leaves }
+import ../helpers { jumbled_heart, open_pond, painted_leaves }
 
 with test_tabs
-
-const jumbled_heart = ".RR.RR. RWRRRRR RWRRRRR RRRRRRR .RRR... ..RRRR. ...RR.."
 
 // A new canvas is 300 pixels wide, but only 150 high.
 test "a pond that opens just as wide as a new canvas is painted whole" {

@@ -1,7 +1,8 @@
 import codec
 import test_tabs { TestColor, css, wait }
 import ../helpers {
-  aim_at, has_line_at, let_water_rest, open_pond, painted_leaves, pixels, status, stroke_at,
+  aim_at, has_line_at, let_water_rest, make_moves, open_pond, painted_leaves, pixels, status,
+  stroke_at,
 }
 import ../levels/course
 import ../rules/helpers as strokes { clockwise }
@@ -247,13 +248,7 @@ test "in a crowd, every disk is painted whole" {
     each(tangle, [tangle[0], :stroke(clockwise(4, 1, 0)), :stroke(clockwise(3, 1, 0))])
   tab = open_pond("/?pond=15")
   tab.set_reduced_motion(true)
-  for move in moves {
-    :stroke(stroke) = move else continue
-    tab.click(css("button[aria-label^='{stroke.size} by']"))
-    stroke_at(tab, stroke.size, stroke.left, stroke.top, side: 8)
-  }
-
-  tab.hover("Ponds")
+  make_moves(tab, moves, side: 8)
   wait(400ms)
   expect status(tab) == "14 eddies will turn on your next move."
   scene = scene_after(moves, none)

@@ -1,6 +1,7 @@
 import test_tabs { BrowserTab, css, role }
 import ../helpers {
-  aim_at, draft_picture, open_pond, open_workshop, paint_cell, pixels, status, stroke_at,
+  aim_at, draft_picture, lost, open_pond, open_workshop, paint_cell, pixels, press_all, status,
+  stroke_at, two_waiting, warning,
 }
 
 with test_tabs
@@ -18,16 +19,16 @@ test "the list of ponds opens the workshop, and the game waits behind it" {
   tab.click("Ponds")
   tab.click("Make a pond")
   expect draft_picture(tab) == topped("") and tab.is_disabled("Undo")
-  for key in ["d", "z", "r"] { tab.press(key) }
+  press_all(tab, "d z r")
   if each(false, true) { tab.back() } else { tab.click("Back to play") }
-  expect tab.address() == "/?pond=3" and status(tab) == "2 eddies will turn on your next move."
+  expect tab.address() == "/?pond=3" and status(tab) == two_waiting
 }
 
 test "a pond that's opened from the workshop is as it was last saved, by any tab" {
   tab = open_workshop()
   stroke_at(open_pond("/?pond=1"), 3, 0, 0)
   tab.click("Back to play")
-  expect status(tab) == "The water is still, with 8 leaves out of place."
+  expect status(tab) == lost(8)
 }
 
 test "a quick drag paints every cell that it crosses, and is undone at once" {
@@ -107,7 +108,7 @@ test "typing or pasting into a full name takes only the letters that were select
   tab = open_workshop()
   tab.type("Name", mill)
   select_in_name(tab, 0, 0)
-  for key in ["M", "y"] { tab.press(key) }
+  press_all(tab, "M y")
   expect tab.value("Name") == mill
   tab.reload()
   expect tab.value("Name") == mill
@@ -163,5 +164,5 @@ test "if the draft can't be saved, there's a warning, and the work goes on" {
   for column in 0..3 { paint_cell(tab, column, 0) }
   tab.click("Undo")
   expect draft_picture(tab) == topped("RR")
-  expect tab.texts(role(:alert)) == ["Your changes couldn't be saved on this device. Dismiss"]
+  expect tab.texts(role(:alert)) == [warning]
 }

@@ -1,21 +1,13 @@
 import random
 import test_tabs { BrowserTab, css, role, wait }
 import ../helpers {
-  aim_at, follow_hints, let_water_rest, open_draft, open_pond, painted_leaves, status, stroke_at,
+  aim_at, calm, follow_hints, forecast, let_water_rest, lost, open_draft, open_pond, painted_leaves,
+  press_all, status, status_after, stroke_at, two_waiting, warning, won,
 }
 import ../levels/helpers as drafts { kite, kite_code }
 import ../levels/level { clockwise }
 
 with test_tabs
-
-const two_waiting = "2 eddies will turn on your next move."
-
-fn calm(misplaced: Int) -> Text { "Calm water, with {misplaced} leaves out of place." }
-
-fn press_and_watch(tab: BrowserTab, button: Str) {
-  tab.click(button)
-  let_water_rest(tab)
-}
 
 test "a reload in the middle of a turn brings the game back at rest, until it's won" {
   set_time_limit(120s)
@@ -27,12 +19,12 @@ test "a reload in the middle of a turn brings the game back at rest, until it's 
   expect status(tab) == "The water is turning…"
   tab.reload()
   expect status(tab) == two_waiting and tab.is_visible("3 by 3 paddle, 2 left")
-  expect tab.texts(css("#forecast figcaption")) == ["Forecast 11 out of place"]
+  expect forecast(tab) == "Forecast 11 out of place"
   expect tab.address() == "/?pond=9"
   tab.click("Counterclockwise")
   stroke_at(tab, 3, 2, 3)
   stroke_at(tab, 3, 3, 1)
-  expect status(tab) == "The water is still, and the picture is whole."
+  expect status(tab) == won
   expect tab.stored_keys(:local) == ["eddies-progress"]
   tab.reload()
   expect status(tab) == calm(17) and tab.is_disabled("Undo")
@@ -44,14 +36,13 @@ test "each pond keeps its own moves, as the last move, undo or restart left them
   set_time_limit(120s)
   tab = open_pond("/?pond=5")
   stroke_at(tab, 3, 3, 2)
-  press_and_watch(tab, "Drift")
+  expect status_after(tab, "Drift") == calm(6)
   tab.click("Ponds")
   tab.click("3. Toadstool")
   stroke_at(tab, 3, 0, 0)
   tab.back()
   expect status(tab) == calm(6)
-  press_and_watch(tab, "Undo")
-  expect status(tab) == two_waiting
+  expect status_after(tab, "Undo") == two_waiting
   tab.reload()
   expect status(tab) == two_waiting
   tab.click("Restart")
@@ -74,17 +65,16 @@ test "a lost game is kept, so that its last stroke can be undone" {
     tab.reload()
   }
 
-  expect status(tab) == "The water is still, with 8 leaves out of place."
+  expect status(tab) == lost(8)
   expect tab.is_enabled("Try again")
   wait(400ms)
   expect painted_leaves(tab, 7) == "RW..RR. RRRRRRR RWRRRRR RRRRRRR .RRR... ..RRRR. ...RR.."
-  press_and_watch(tab, "Undo")
-  expect status(tab) == calm(4)
+  expect status_after(tab, "Undo") == calm(4)
 }
 
 test "a game comes back with a paddle that's left, and without its aim or its hint" {
   tab = open_pond("/?pond=7")
-  for key in ["h", "enter", "h"] { tab.press(key) }
+  press_all(tab, "h enter h")
   expect status(tab).starts_with("Hint") and tab.is_visible("Stroke")
   tab.reload()
   expect status(tab) == two_waiting and not tab.is_visible("Stroke")
@@ -149,11 +139,11 @@ test "tabs keep to their own games, and on one pond the last change is kept" {
   (first, second, other) = (open_pond("/?pond=5"), open_pond("/?pond=5"), open_pond("/?pond=3"))
   stroke_at(first, 3, 3, 2)
   stroke_at(other, 3, 0, 0)
-  press_and_watch(first, "Drift")
+  expect status_after(first, "Drift") == calm(6)
   expect status(second) == calm(13)
 
   // With no move to take back, these aren't changes.
-  for key in ["z", "r", "d"] { second.press(key) }
+  press_all(second, "z r d")
   first.reload()
   expect status(first) == calm(6)
   stroke_at(second, 3, 3, 2)
@@ -171,13 +161,12 @@ test "a swap changes only its own tab's game, and one that isn't saved leaves no
   tab.store(:local, "eddies-moves/drawn/Duckling", saved_game(moves))
   tab.visit("/?pond=7")
   other = open_pond("/?pond=7")
-  press_and_watch(tab, "Swap")
-  expect status(other) == "The water is still, with 9 leaves out of place."
+  expect status_after(tab, "Swap") == lost(12)
+  expect status(other) == lost(9)
   other.reload()
-  expect status(other) == "The water is still, with 12 leaves out of place."
+  expect status(other) == lost(12)
   tab.set_storage_full(true)
-  press_and_watch(tab, "Swap")
-  expect status(tab) == "The water is still, with 9 leaves out of place."
+  expect status_after(tab, "Swap") == lost(9)
   expect tab.texts(role(:alert)) == [warning]
   tab.reload()
   expect status(tab) == calm(15)
@@ -186,7 +175,7 @@ test "a swap changes only its own tab's game, and one that isn't saved leaves no
 // Opens a gust, and makes one stroke there.
 fn stir_gust(tab: BrowserTab, seed: Int) {
   tab.visit("/?pond=gust-{seed}")
-  for key in ["left", "enter"] { tab.press(key) }
+  press_all(tab, "left enter")
 }
 
 fn kept_gusts(tab: BrowserTab) -> List<Int> {
@@ -291,16 +280,14 @@ test "a wild pond is kept even if another's serial is as high as can be" {
   expect kept_gusts(tab) == seeds_to(21, [1])
 }
 
-const warning = "Your changes couldn't be saved on this device. Dismiss"
-
 test "if nothing can be saved, play goes on, with one warning until a save has worked" {
   set_time_limit(120s)
   tab = open_pond("/?pond=9")
   tab.set_storage_full(true)
-  for key in ["h", "enter", "d"] { tab.press(key) }
+  press_all(tab, "h enter d")
   expect tab.texts(role(:alert)) == [warning]
   tab.click("Dismiss")
-  for key in ["z", "r", "h", "enter", "d"] { tab.press(key) }
+  press_all(tab, "z r h enter d")
   let_water_rest(tab)
   expect status(tab) == calm(11) and tab.texts(role(:alert)).is_empty()
   tab.set_storage_full(false)
@@ -311,7 +298,7 @@ test "if nothing can be saved, play goes on, with one warning until a save has w
   expect tab.texts(role(:alert)) == [warning]
 
   // A win that can't be saved doesn't add a second.
-  for key in ["z", "h", "enter", "h", "enter"] { tab.press(key) }
+  press_all(tab, "z h enter h enter")
   expect tab.is_disabled("Hint") and tab.texts(role(:alert)) == [warning]
 }
 
@@ -377,7 +364,7 @@ test "whatever two tabs do in turn, each shows its own game, or else the last th
         tab.press("r")
         game.restart()
       }
-      :lift => for key in ["up", "escape"] { tab.press(key) }
+      :lift => press_all(tab, "up escape")
       :reload => tab.reload()
       :visit(other) => {
         tab.visit("/?pond={code_of(other)}")
@@ -398,7 +385,7 @@ test "whatever two tabs do in turn, each shows its own game, or else the last th
 
 fn expect_game(tab: BrowserTab, game: Game) {
   misplaced = game.forecast(:drift).misplaced_count(game.puzzle.target)
-  expect tab.texts(css("#forecast figcaption")) == ["Forecast {misplaced} out of place"]
+  expect forecast(tab) == "Forecast {misplaced} out of place"
   expect tab.is_visible("3 by 3 paddle, {game.strokes_left()} left")
   expect tab.is_disabled("Drift") == game.water().is_calm()
 }

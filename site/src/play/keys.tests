@@ -1,18 +1,21 @@
 import test_tabs { BrowserTab, css, wait }
-import ../helpers { aim_at, let_water_rest, open_pond, status, stroke_at }
+import ../helpers {
+  aim_at, calm, forecast, let_water_rest, lost, open_pond, press_all, status, stroke_at,
+  two_waiting, won,
+}
 
 with test_tabs
 
 test "the duckling can be solved, and left, by the keys alone" {
   tab = open_pond("/?pond=7")
-  for key in ["s", "right", "right", "right", "up"] { tab.press(key) }
+  press_all(tab, "s right right right up")
   expect tab.texts(css("#aim")) == ["4 by 4, counterclockwise, from column 4 and row 2"]
   tab.press("enter")
-  for key in ["s", "up", "up", "left", "left"] { tab.press(key) }
+  press_all(tab, "s up up left left")
   expect tab.texts(css("#aim")) == ["3 by 3, clockwise, from column 3 and row 1"]
   tab.press("space")
   let_water_rest(tab)
-  expect status(tab) == "The water is still, and the picture is whole."
+  expect status(tab) == won
   tab.press("enter")
   expect tab.texts(css("main h2")) == ["Butterfly"]
 }
@@ -35,15 +38,15 @@ test "the letters change paddle, hint, drift, undo and restart" {
   tab = open_pond("/?pond=7")
   tab.press("p")
   expect tab.attribute("3 by 3 paddle, 1 left", "aria-pressed") == "true"
-  for key in ["h", "enter", "d"] { tab.press(key) }
+  press_all(tab, "h enter d")
   let_water_rest(tab)
   expect status(tab) == "4 eddies will turn on your next move."
   tab.press("z")
   let_water_rest(tab)
-  expect status(tab) == "2 eddies will turn on your next move."
+  expect status(tab) == two_waiting
   tab.press("r")
   let_water_rest(tab)
-  expect status(tab) == "Calm water, with 15 leaves out of place."
+  expect status(tab) == calm(15)
 }
 
 test "the help shows the rules, and keys that are pressed in it don't reach the game" {
@@ -57,22 +60,20 @@ test "the help shows the rules, and keys that are pressed in it don't reach the 
 
 test "each arrow moves the square by one cell, and stops at the bank" {
   tab = open_pond()
-  for key in ["down", "left"] { tab.press(key) }
+  press_all(tab, "down left")
   expect tab.texts(css("#aim")) == ["3 by 3, clockwise, from column 2 and row 4"]
-  for key in ["down", "down", "down", "up", "right"] { tab.press(key) }
+  press_all(tab, "down down down up right")
   expect tab.texts(css("#aim")) == ["3 by 3, clockwise, from column 3 and row 4"]
 }
 
 test "once a game is over, the keys for a hint, a drift and a paddle do nothing" {
   tab = open_pond()
   stroke_at(tab, 3, 0, 0)
-  for key in ["h", "d", "p", "left", "enter"] { tab.press(key) }
-  expect status(tab) == "The water is still, with 8 leaves out of place."
+  press_all(tab, "h d p left enter")
+  expect status(tab) == lost(8)
   tab.press("z")
   expect tab.is_disabled("Undo")
 }
-
-fn forecast(tab: BrowserTab) -> Text { tab.texts(css("#forecast figcaption")).join("") }
 
 test "Escape and Lift each show the forecast of a drift, and keep the game and the hint" {
   tab = open_pond("/?pond=9")
@@ -92,10 +93,10 @@ test "Escape and Lift each show the forecast of a drift, and keep the game and t
 
 test "a lifted paddle keeps its size and spin, and stays up until it's aimed again" {
   tab = open_pond("/?pond=7")
-  for key in ["p", "s", "left", "escape", "escape"] { tab.press(key) }
+  press_all(tab, "p s left escape escape")
   expect tab.attribute("3 by 3 paddle, 1 left", "aria-pressed") == "true"
   expect tab.attribute("Counterclockwise", "aria-pressed") == "true"
-  for key in ["s", "p", "z", "r", "space"] { tab.press(key) }
+  press_all(tab, "s p z r space")
   expect forecast(tab) == "Forecast 15 out of place" and tab.is_disabled("Undo")
   tab.press("up")
   expect tab.is_visible("Lift") and tab.is_visible("Stroke")

@@ -1,43 +1,18 @@
 import test_tabs { BrowserTab, css, wait }
-import ../helpers { let_water_rest, open_draft, open_pond, painted_leaves, status, stroke_at }
+import ../helpers {
+  calm, forecast, let_water_rest, lost, make_moves, open_draft, open_pond, painted_leaves,
+  press_all, status, status_after, two_waiting, won,
+}
 import ../levels/helpers as drafts { drafted, kite_picture }
 import ../levels/level { clockwise, counterclockwise }
 
 with test_tabs
-
-const won = "The water is still, and the picture is whole."
-
-fn lost(misplaced: Int) -> Text { "The water is still, with {misplaced} leaves out of place." }
-
-// Leaves the paddle lifted, and the water at rest.
-fn make_moves(tab: BrowserTab, moves: [Move]) {
-  for move in moves {
-    if move is :stroke(stroke) {
-      tab.click(css("[aria-label^='{stroke.size} by {stroke.size} paddle']"))
-      tab.click(if stroke.spin == :clockwise { "Clockwise" } else { "Counterclockwise" })
-      stroke_at(tab, stroke.size, stroke.left, stroke.top)
-    } else {
-      tab.click("Drift")
-    }
-  }
-
-  tab.press("escape")
-  let_water_rest(tab)
-}
-
-fn status_after(tab: BrowserTab, button: Str) -> Text {
-  tab.click(button)
-  let_water_rest(tab)
-  status(tab)
-}
 
 fn leaves_at_rest(tab: BrowserTab) -> Text {
   let_water_rest(tab)
   wait(400ms)
   painted_leaves(tab, 7)
 }
-
-fn forecast(tab: BrowserTab) -> Text { tab.texts(css("#forecast figcaption")).join("") }
 
 fn paddles(tab: BrowserTab) -> List<Text> { tab.texts(css("[aria-label=Paddle] button")) }
 
@@ -85,10 +60,10 @@ test "a drift swaps with a stroke, the hint goes, and Undo takes back what's now
   make_moves(tab, [clockwise(3, 0, 2), clockwise(4, 2, 0), :drift])
   expect status(tab) == "4 eddies will turn on your next move."
   expect status_after(tab, "Hint").starts_with("Hint")
-  expect status_after(tab, "Swap") == "2 eddies will turn on your next move."
+  expect status_after(tab, "Swap") == two_waiting
   expect leaves_at_rest(tab) == "..RR.W. ..WW.R. .RRRWR. RRRRRRR .WRROW. .WGWWW. .WWWOW."
   expect paddles(tab) == ["3×3 1 left", "4×4 0 left"]
-  expect status_after(tab, "Undo") == "Calm water, with 14 leaves out of place."
+  expect status_after(tab, "Undo") == calm(14)
   expect paddles(tab) == ["3×3 1 left", "4×4 1 left"]
 }
 
@@ -136,7 +111,7 @@ test "a drift isn't swapped before the first stroke or after the last, and X kee
 test "a swap leaves the paddle's size, spin and aim as they were" {
   set_time_limit(120s)
   tab = open_pond("/?pond=15")
-  for key in ["left", "enter", "right", "enter", "p", "s", "up"] { tab.press(key) }
+  press_all(tab, "left enter right enter p s up")
   aim = tab.texts(css("#aim"))
   expect aim[0].starts_with("4 by 4, counterclockwise") and tab.is_enabled("Swap")
   tab.press("x")

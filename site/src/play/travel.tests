@@ -1,6 +1,8 @@
 import random
 import test_tabs { BrowserTab, css, role }
-import ../helpers { follow_hints, open_pond, painted_leaves, status, stroke_at, tiles }
+import ../helpers {
+  follow_hints, open_pond, painted_leaves, status, stroke_at, tiles, two_waiting, won,
+}
 import ../levels/helpers as drafts { kite_code }
 
 with test_tabs
@@ -32,7 +34,7 @@ test "the hints win a wild pond, which isn't saved, and leads to new ones in the
   tab = open_pond("/?pond=storm-9223372036854775807")
   tab.set_reduced_motion(true)
   follow_hints(tab)
-  expect status(tab) == "The water is still, and the picture is whole."
+  expect status(tab) == won
   expect tab.stored(:local, "eddies-progress") is none
   tab.click("Next pond")
   second = tab.address()
@@ -88,7 +90,7 @@ test "Back to play returns to this tab's storm after a reload, whatever another 
   for _ in 0..2 { tab.reload() }
   tab.click("Back to play")
   expect tab.address() == "/?pond=storm-5"
-  expect status(tab) == "2 eddies will turn on your next move."
+  expect status(tab) == two_waiting
 }
 
 test "in a tab that has shown no pond, Back to play opens the first unsolved, with no notice" {

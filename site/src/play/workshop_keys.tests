@@ -1,11 +1,7 @@
 import test_tabs { BrowserTab, css }
-import ../helpers { draft_picture, open_workshop, status }
+import ../helpers { draft_picture, open_workshop, press_all, status }
 
 with test_tabs
-
-fn press_all(tab: BrowserTab, keys: Str) {
-  for key in keys.words() { tab.press(key) }
-}
 
 test "a pond can be made by the keys alone" {
   set_time_limit(120s)

@@ -1,6 +1,8 @@
 import json
 import test_tabs { BrowserTab, css, role }
-import ../helpers { draft_picture, open_draft, open_pond, paint_cell, status, stroke_at }
+import ../helpers {
+  calm, draft_picture, open_draft, open_pond, paint_cell, status, stroke_at, warning,
+}
 import ../levels/draft { Draft }
 import ../levels/helpers as drafts {
   drafted, finished, grown_kite, kite, kite_code, kite_moves, kite_picture,
@@ -8,8 +10,6 @@ import ../levels/helpers as drafts {
 import ../levels/made_code { code_of }
 
 with test_tabs
-
-const warning = "Your changes couldn't be saved on this device. Dismiss"
 
 fn names(tab: BrowserTab) -> List<Text> { tab.texts(css("#my-ponds a")) }
 
@@ -35,7 +35,7 @@ test "a finished pond comes first, never twice, and stays until it's deleted" {
   stroke_at(tab, 4, 0, 0)
   tab.click("Ponds")
   tab.click("Kite 2")
-  expect status(tab) == "Calm water, with 8 leaves out of place." and tab.is_disabled("Undo")
+  expect status(tab) == calm(8) and tab.is_disabled("Undo")
   link = tab.address()
   tab.click("Ponds")
   finish_as(open_pond(), "Kite 3")

@@ -1,17 +1,17 @@
 import test_tabs { BoundingBox, css }
-import ../helpers { aim_at, open_pond, stroke_at, tiles }
+import ../helpers { aim_at, forecast, open_pond, stroke_at, tiles }
 
 with test_tabs
 
 test "the forecast shows where a stroke and all of its eddies would leave the leaves" {
   tab = open_pond("/?pond=6")
-  expect tab.texts(css("#forecast figcaption")) == ["Forecast 12 out of place"]
+  expect forecast(tab) == "Forecast 12 out of place"
   aim_at(tab, 4, 2, 1)
   expect tiles(tab, "#forecast", 7) == "...RR.. R.OOO.. RRW.WOO OROWOOO .OW.VOO R.RRWW. R.O...."
-  expect tab.texts(css("#forecast figcaption")) == ["With this stroke 19 out of place"]
+  expect forecast(tab) == "With this stroke 19 out of place"
   expect tab.count(css("#forecast .cross")) == 19
   aim_at(tab, 4, 0, 3)
-  expect tab.texts(css("#forecast figcaption")) == ["With this stroke all in place"]
+  expect forecast(tab) == "With this stroke all in place"
   expect tiles(tab, "#forecast", 7) == tiles(tab, "#target", 7)
 }
 

@@ -1,5 +1,7 @@
 import test_tabs { css, wait }
-import ../helpers { follow_hints, open_pond, painted_leaves, status, stroke_at, tiles }
+import ../helpers {
+  calm, follow_hints, heart, open_pond, painted_leaves, status, stroke_at, tiles, two_waiting,
+}
 
 with test_tabs
 
@@ -8,14 +10,13 @@ test "a solved pond leads to the next, and is remembered after a reload" {
   stroke_at(tab, 3, 4, 4)
   tab.click("Next pond")
   expect tab.texts(css("main h2")) == ["Daisy"] and tab.address() == "/?pond=2"
-  expect status(tab) == "Calm water, with 7 leaves out of place."
+  expect status(tab) == calm(7)
   tab.visit("/")
   expect tab.texts(css("main h2")) == ["Daisy"]
   tab.click("Ponds")
   expect tab.is_visible("1 of 15 solved. Play them in any order.")
   expect tab.is_visible("1. Heart, solved") and tab.is_visible("2. Daisy")
-  expect tiles(tab, ".ponds .solved", 7)
-    == ".RR.RR. RWRRRRR RWRRRRR RRRRRRR .RRRRR. ..RRR.. ...R..."
+  expect tiles(tab, ".ponds .solved", 7) == heart
   expect tiles(tab, ".ponds [aria-current]", 7) == tiles(tab, "#forecast", 7)
 }
 
@@ -46,7 +47,7 @@ test "choosing the pond that's open keeps the game" {
   stroke_at(tab, 3, 1, 3)
   tab.click("Ponds")
   tab.click("3. Toadstool")
-  expect status(tab) == "2 eddies will turn on your next move."
+  expect status(tab) == two_waiting
 }
 
 test "an address that names no pond opens the first" {

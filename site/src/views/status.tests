@@ -1,5 +1,8 @@
 import test_tabs { TestColor, wait }
-import ../helpers { aim_at, has_line_at, let_water_rest, open_pond, status, stroke_at }
+import ../helpers {
+  aim_at, calm, has_line_at, let_water_rest, open_pond, status, status_after, stroke_at,
+  two_waiting, won,
+}
 
 with test_tabs
 
@@ -7,16 +10,12 @@ test "the hints lead through the tulip, with its drift" {
   tab = open_pond("/?pond=5")
   tab.click("Hint")
   expect status(tab) == "Hint: turn the gold 3×3 square clockwise."
-  tab.click("Stroke")
-  let_water_rest(tab)
-  expect status(tab) == "2 eddies will turn on your next move."
+  expect status_after(tab, "Stroke") == two_waiting
   tab.click("Hint")
   expect status(tab) == "Hint: drift, and let these eddies turn first."
   tab.click("Drift")
   tab.click("Hint")
-  tab.click("Stroke")
-  let_water_rest(tab)
-  expect status(tab) == "The water is still, and the picture is whole." and tab.is_disabled("Hint")
+  expect status_after(tab, "Stroke") == won and tab.is_disabled("Hint")
 }
 
 test "a hint picks the paddle and the spin, and its square stays gold as the mouse moves" {
@@ -35,22 +34,18 @@ test "after a bad stroke the hint says to undo, and goes once that's done" {
   stroke_at(tab, 3, 4, 4)
   tab.click("Hint")
   expect status(tab) == "Hint: undo your last move. No way to win from here was found."
-  tab.click("Undo")
-  let_water_rest(tab)
-  expect status(tab) == "Calm water, with 12 leaves out of place."
+  expect status_after(tab, "Undo") == calm(12)
 }
 
 test "a hint goes when the game is restarted, and when another pond is opened" {
   tab = open_pond("/?pond=4")
   stroke_at(tab, 3, 4, 4)
   tab.click("Hint")
-  tab.click("Restart")
-  let_water_rest(tab)
-  expect status(tab) == "Calm water, with 12 leaves out of place."
+  expect status_after(tab, "Restart") == calm(12)
   tab.click("Hint")
   tab.click("Ponds")
   tab.click("1. Heart")
-  expect status(tab) == "Calm water, with 4 leaves out of place."
+  expect status(tab) == calm(4)
 }
 
 test "late in a game, drifting is free for as long as an eddy is left" {

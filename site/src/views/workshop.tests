@@ -1,7 +1,7 @@
 import test_tabs { BrowserTab, TestColor, css, wait }
 import ../helpers {
-  add_move, aim_at, draft_picture, follow_hints, has_line_at, let_water_rest, open_draft,
-  open_workshop, paint_cell, status, stroke_at, tiles,
+  aim_at, calm, draft_picture, follow_hints, has_line_at, make_moves, open_draft, open_workshop,
+  paint_cell, status, status_after, stroke_at, tiles, won,
 }
 import ../levels/helpers as drafts {
   drafted, grown_kite, kite, kite_code, kite_moves, kite_picture, longest_moves,
@@ -10,8 +10,6 @@ import ../levels/level { clockwise }
 import ../rules/helpers as rules { drawing }
 
 with test_tabs
-
-const won = "The water is still, and the picture is whole."
 
 const kite_listed: List<Text> = [
   "1 3×3 counterclockwise col 3, row 3",
@@ -31,28 +29,26 @@ test "Finish waits for a sound pond, and says what's wrong meanwhile" {
   set_time_limit(120s)
   tab = open_workshop()
   expect refusal(tab) == "End with a stroke." and tab.is_disabled("Add drift")
-  add_move(tab, clockwise(3, 0, 0))
+  make_moves(tab, [clockwise(3, 0, 0)])
   expect refusal(tab) == "The leaves already show the picture."
   tab.click("Paint red")
   paint_cell(tab, 0, 0)
   expect start(tab) == ("....... R...... ....... ....... ....... ....... .......", "2 out of place")
   expect refusal(tab) is none
-  add_move(tab, :drift)
+  make_moves(tab, [:drift])
   expect refusal(tab) == "End with a stroke."
-  add_move(tab, clockwise(3, 4, 4))
+  make_moves(tab, [clockwise(3, 4, 4)])
   expect refusal(tab) == "The picture is whole after move 2."
   tab.click("Remove move 2")
   tab.click("Finish")
   expect tab.texts(css("main h2")) == ["Untitled"]
   stroke_at(tab, 3, 0, 0)
-  tab.click("Drift")
-  let_water_rest(tab)
-  expect status(tab) == won and tab.is_visible("3 by 3 paddle, 1 left")
+  expect status_after(tab, "Drift") == won and tab.is_visible("3 by 3 paddle, 1 left")
 
   // The draft stays, and finishing it again opens it from its start.
   tab.back()
   tab.click("Finish")
-  expect status(tab) == "Calm water, with 2 leaves out of place."
+  expect status(tab) == calm(2)
 }
 
 test "the kite that's made by hand has the kite's link" {
@@ -66,7 +62,7 @@ test "the kite that's made by hand has the kite's link" {
     }
   }
 
-  for move in kite_moves { add_move(tab, move) }
+  make_moves(tab, kite_moves)
   tab.type("Name", " Kite ")
   expect start(tab) == ("...WG.. ..ROG.. .RVGGO. ...RV.. ...V... ...W... ..W....", "8 out of place")
   tab.click("Finish")
@@ -106,7 +102,7 @@ test "the largest pond takes no more moves, has a short link, and is won by the 
   for _ in 0..3 { tab.click("Remove move 1") }
   for move in longest_moves {
     if move != :drift { expect tab.is_disabled("Add drift") }
-    add_move(tab, move, side: 8)
+    make_moves(tab, [move], side: 8)
   }
 
   stroke_at(tab, 5, 1, 1, side: 8)
