@@ -5,7 +5,8 @@ import ../helpers {
   stroke_at,
 }
 import ../levels/course
-import ../rules/helpers as strokes { clockwise }
+import ../levels/level { clockwise }
+import ../rules/helpers as strokes { whirl }
 import ../rules/water { Move, Water }
 import ../rules/whirlpool { Cell, Spin }
 
@@ -83,19 +84,19 @@ test "the arrows and the dashed eddies of an aimed stroke follow its spin" {
 test "the numbers put an aimed stroke after eddies of its size, and before smaller ones" {
   puzzle = course.levels[0].puzzle()
   var motion = Motion(puzzle.start)
-  _ = motion.advance(Water(7, [:stroke(clockwise(4, 0, 0))]).beats, 1.0)
+  _ = motion.advance(Water(7, [clockwise(4, 0, 0)]).beats, 1.0)
   var scene = Scene {
     motion,
     target: puzzle.target,
     is_at_rest: true,
-    aimed: clockwise(3, 0, 0),
+    aimed: whirl(:clockwise, 3, 0, 0),
     hint: none,
     seconds_since_win: 0.0,
     time: 0.0,
   }
 
   expect numbered_cells(scene) == [(1, 0, 0), (1, 2, 2), (2, 1, 1), (2, 3, 3), (3, 0, 0), (3, 2, 2)]
-  scene.aimed = clockwise(4, 3, 3)
+  scene.aimed = whirl(:clockwise, 4, 3, 3)
   expect numbered_cells(scene) == [(1, 3, 3), (1, 6, 6), (2, 0, 0), (2, 2, 2), (3, 1, 1), (3, 3, 3)]
 }
 
@@ -160,9 +161,7 @@ test "whatever is waiting, the numbers are the order in which the rules would ac
   for (number, column, row) in cells { expect turns[number - 1].covers(Cell { column, row }) }
 }
 
-const tangle: List<Move> = [
-  :stroke(clockwise(5, 0, 0)), :stroke(clockwise(4, 1, 2)), :stroke(clockwise(3, 1, 1)),
-]
+const tangle: List<Move> = [clockwise(5, 0, 0), clockwise(4, 1, 2), clockwise(3, 1, 1)]
 
 // A number's disk is 0.4 of a cell wide.
 fn expect_none_covered(tags: [Tag]) {
@@ -174,7 +173,7 @@ fn expect_none_covered(tags: [Tag]) {
 }
 
 test "among fourteen eddies on pond 15, each number shows twice, and none covers another" {
-  for aimed in [none, some(clockwise(3, 1, 1))] {
+  for aimed in [none, some(whirl(:clockwise, 3, 1, 1))] {
     scene = scene_after(tangle, aimed)
     tags = scene.order_tags(scene.eddy_outlines())
     expect tags.map(tag => tag.number).sorted()
@@ -205,8 +204,8 @@ test "in any crowd, each number shows twice in its square, and none is covered" 
 }
 
 test "in a crowd that leaves an aim no room to spare, each number still shows twice" {
-  moves = [5, 4, 3].map(size => Move.stroke(clockwise(size, 3, 3)))
-  expect_all_marked(scene_after(moves, clockwise(3, each(2..=5), each(2..=5))))
+  moves = [5, 4, 3].map(size => clockwise(size, 3, 3))
+  expect_all_marked(scene_after(moves, whirl(:clockwise, 3, each(2..=5), each(2..=5))))
 }
 
 fn expect_all_marked(scene: Scene) {
@@ -244,8 +243,7 @@ test "the numbers that have room on their lines stay there, whichever others hav
 // In the second crowd, one tag's square corner reaches as far as another's number.
 test "in a crowd, every disk is painted whole" {
   set_time_limit(120s)
-  moves: List<Move> =
-    each(tangle, [tangle[0], :stroke(clockwise(4, 1, 0)), :stroke(clockwise(3, 1, 0))])
+  moves: List<Move> = each(tangle, [tangle[0], clockwise(4, 1, 0), clockwise(3, 1, 0)])
   tab = open_pond("/?pond=15")
   tab.set_reduced_motion(true)
   make_moves(tab, moves, side: 8)

@@ -1,9 +1,9 @@
-import ../rules/helpers { clockwise, counterclockwise, drawing }
+import ../rules/helpers { drawing, whirl }
 import ../rules/pond { Pond }
 import ../rules/water { Beat }
 
 test "as a turn ends, each leaf is arriving where the rules put it, so none jumps" {
-  goal = [Beat { turns: [each(clockwise(3, 1, 0), counterclockwise(3, 0, 1))] }]
+  goal = [Beat { turns: [each(whirl(:clockwise, 3, 1, 0), whirl(:counterclockwise, 3, 0, 1))] }]
   var motion = Motion(Pond(drawing("ROGW .V.. ..R. G...")))
   _ = motion.advance(goal, 0.485)
   expect not motion.has_reached(goal)

@@ -1,6 +1,7 @@
 import ../levels/course
+import ../levels/level { counterclockwise }
 import ../rules/game { Game }
-import ../rules/helpers { clockwise, counterclockwise, drawing }
+import ../rules/helpers { drawing, whirl }
 import ../rules/water { Water }
 import ../rules/whirlpool { Spin }
 
@@ -54,7 +55,8 @@ test "a game that's resumed is at rest, as if it had been watched, and can be ru
 }
 
 test "a swap runs just the last two moves back, and then forward in their new order" {
-  (kept, earlier, later) = (clockwise(2, 0, 0), clockwise(2, 1, 1), counterclockwise(2, 2, 1))
+  (kept, earlier, later) =
+    (whirl(:clockwise, 2, 0, 0), whirl(:clockwise, 2, 1, 1), whirl(:counterclockwise, 2, 2, 1))
   start = Pond(drawing("ROGW OGWV GWV. WV.R"))
   var motion =
     Motion.after(start, Water(4, [:stroke(kept), :stroke(earlier), :stroke(later)]).beats)
@@ -65,7 +67,8 @@ test "a swap runs just the last two moves back, and then forward in their new or
 }
 
 test "whirlpools that overlap take turns, and one that's apart doesn't wait" {
-  (large, inside, apart) = (clockwise(3, 0, 0), clockwise(2, 1, 1), counterclockwise(2, 3, 0))
+  (large, inside, apart) =
+    (whirl(:clockwise, 3, 0, 0), whirl(:clockwise, 2, 1, 1), whirl(:counterclockwise, 2, 3, 0))
   goal = [Beat { turns: [large, inside, apart] }]
   var motion = Motion(Pond(drawing("RO... GW... ..... ..... .....")))
   expect motion.advance(goal, 0.1) == [large, apart]
@@ -77,7 +80,7 @@ test "whirlpools that overlap take turns, and one that's apart doesn't wait" {
 
 test "a leaf turns with its square, and turns back when that's undone" {
   var motion = Motion(Pond(drawing("RO. GW. ...")))
-  _ = motion.advance(Water(3, [:stroke(counterclockwise(2, 1, 0))]).beats, 1.0)
+  _ = motion.advance(Water(3, [counterclockwise(2, 1, 0)]).beats, 1.0)
   expect motion.quarters == [0, -1, -1, 0, -1, -1, 0, 0, 0]
   _ = motion.advance([], 1.0)
   expect motion.quarters.all(count => count == 0)

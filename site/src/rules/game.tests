@@ -1,8 +1,9 @@
-import ./helpers { clockwise, counterclockwise, drawing, played }
+import ../levels/level { clockwise, counterclockwise }
+import ./helpers { drawing, played }
 
 const picture = "ROGWV OGWV. GWV.R WV.RO V.ROG"
-const first = Move.stroke(clockwise(4, 0, 0))
-const second = Move.stroke(counterclockwise(3, 2, 1))
+const first = clockwise(4, 0, 0)
+const second = counterclockwise(3, 2, 1)
 
 fn puzzle() -> Puzzle { Puzzle(drawing(picture), [first, second]) }
 
@@ -21,7 +22,7 @@ test "the same strokes miss if their timing is different" {
 
 test "a picture that's whole while eddies are waiting hasn't been won" {
   // The stroke takes the one red leaf straight to its place, in a corner that its eddies miss.
-  strokes = [Move.stroke(clockwise(3, 0, 0)), Move.stroke(clockwise(4, 2, 2))]
+  strokes = [clockwise(3, 0, 0), clockwise(4, 2, 2)]
   lone_leaf = Puzzle(drawing("..R... ...... ...... ...... ...... ......"), strokes)
   var game = played(lone_leaf, [strokes[0]])
   expect game.pond().shows(lone_leaf.target) and game.verdict() == :stirring
@@ -29,8 +30,8 @@ test "a picture that's whole while eddies are waiting hasn't been won" {
 }
 
 test "a puzzle can be won with a stroke to spare, and then takes no more moves" {
-  needless = Move.stroke(clockwise(3, 3, 3))
-  useful = Move.stroke(clockwise(3, 0, 0))
+  needless = clockwise(3, 3, 3)
+  useful = clockwise(3, 0, 0)
   corner = Puzzle(drawing("ROG... WVR... GOW... ...... ...... ......"), [useful, needless])
   var game = played(corner, [useful, :drift])
   expect game.verdict() == :solved and game.strokes_left() == 1
@@ -40,8 +41,8 @@ test "a puzzle can be won with a stroke to spare, and then takes no more moves" 
 test "each paddle is used once, a stroke stays in the pond, and calm water can't drift" {
   var game = Game(puzzle())
   expect not game.play(:drift)
-  expect not game.play(:stroke(clockwise(4, 2, 0)))
-  expect not game.play(:stroke(clockwise(5, 0, 0)))
+  expect not game.play(clockwise(4, 2, 0))
+  expect not game.play(clockwise(5, 0, 0))
   expect game.play(first)
   expect not game.play(first)
   expect (game.paddles_left(4), game.paddles_left(3), game.moves.size) == (0, 1, 1)
@@ -57,7 +58,7 @@ test "undo brings back the leaves, the eddies and the paddle" {
 }
 
 test "a swap exchanges the last two moves, whether they're strokes or drifts" {
-  (a, b, c) = (first, second, Move.stroke(clockwise(3, 0, 2)))
+  (a, b, c) = (first, second, clockwise(3, 0, 2))
   three_strokes = Puzzle(drawing(picture), [a, b, c])
   (before, after): (List<Move>, List<Move>) = each(
     ([a, b], [b, a]),
@@ -84,7 +85,7 @@ test "there's no swap that would drift on calm water, or after the last stroke" 
 }
 
 test "there's no swap whose drift would win, and leave no turn for its stroke" {
-  (useful, needless) = (Move.stroke(clockwise(3, 0, 0)), Move.stroke(clockwise(3, 3, 3)))
+  (useful, needless) = (clockwise(3, 0, 0), clockwise(3, 3, 3))
   corner =
     Puzzle(drawing("ROG... WVR... GOW... ...... ...... ......"), [useful, needless, needless])
   expect played(corner, [useful, :drift]).verdict() == :solved
@@ -93,7 +94,7 @@ test "there's no swap whose drift would win, and leave no turn for its stroke" {
 
 test "the forecast is where the leaves come to rest" {
   game = played(puzzle(), [first])
-  other = Move.stroke(clockwise(3, 1, 1))
+  other = clockwise(3, 1, 1)
   expect game.forecast(other) == played(puzzle(), [first, other]).pond()
   expect game.forecast(:drift) == played(puzzle(), [first, :drift, :drift]).pond()
 }
@@ -119,11 +120,11 @@ test "a game is resumed at its start if a move is refused, or if the moves win" 
     [first, second, :drift],
     [:drift, first],
     [first, first],
-    [first, :stroke(clockwise(3, 3, 0))],
-    [first, :stroke(clockwise(3, -1, 0))],
-    [first, :stroke(clockwise(3, huge, 0))],
-    [first, :stroke(clockwise(3, 0, huge))],
-    [first, :stroke(clockwise(huge, 1, 1))],
+    [first, clockwise(3, 3, 0)],
+    [first, clockwise(3, -1, 0)],
+    [first, clockwise(3, huge, 0)],
+    [first, clockwise(3, 0, huge)],
+    [first, clockwise(huge, 1, 1)],
   )
 
   expect Game.resumed(puzzle(), moves) == Game(puzzle())
@@ -176,18 +177,18 @@ fn Model.letters(self) -> Text { @grid.map(row => row.utf8_lossy()).join(" ") }
 test "any moves leave the leaves as the plain model does" (
   tries: List<(Width, Offset, Offset, Bool)?>,
 ) {
-  strokes = [5, 5, 4, 4, 3, 3].map(size => Move.stroke(clockwise(size, 1, 2)))
+  strokes = [5, 5, 4, 4, 3, 3].map(size => clockwise(size, 1, 2))
   var game = Game(Puzzle(drawing(patchwork), strokes))
   var model = model_of(game.pond())
   for tried in tries {
     if tried is some((size, left, top, is_clockwise)) {
-      stroke = if is_clockwise {
+      move = if is_clockwise {
         clockwise(size, left, top)
       } else {
         counterclockwise(size, left, top)
       }
 
-      if not game.play(:stroke(stroke)) { continue }
+      if not game.play(move) { continue }
       model.add(left, top, size, is_clockwise)
     } else {
       expect game.play(:drift) == not model.waiting.is_empty()
@@ -222,7 +223,7 @@ type Deed = stroke(Width, Offset, Offset) | drift | swap
 
 // No strokes that are tried here win, since the solution's have the other spin.
 test "any moves and swaps leave the leaves as the plain model does" (deeds: List<Deed>) {
-  strokes = [5, 4, 3, 3].map(size => Move.stroke(counterclockwise(size, 1, 2)))
+  strokes = [5, 4, 3, 3].map(size => counterclockwise(size, 1, 2))
   var game = Game(Puzzle(drawing(patchwork), strokes)), moves = List<Move>()
   start = model_of(game.pond())
   for deed in deeds {
@@ -236,7 +237,7 @@ test "any moves and swaps leave the leaves as the plain model does" (deeds: List
       moves = exchanged
     } else {
       move: Move = if deed is :stroke(size, left, top) {
-        :stroke(clockwise(size, left, top))
+        clockwise(size, left, top)
       } else {
         :drift
       }

@@ -1,7 +1,8 @@
 import ../levels/course
+import ../levels/level { clockwise, counterclockwise }
 import ../levels/wild { Seed, Weather, wild_level }
 import ./game { Verdict }
-import ./helpers { clockwise, counterclockwise, drawing, played }
+import ./helpers { drawing, played }
 import ./puzzle { Puzzle }
 
 type LevelIndex = Int where 0 <= it < 15
@@ -84,14 +85,14 @@ test "a player who makes the strokes in another order that works isn't sent back
 
 test "a last stroke that isn't in the solution is found" {
   // The player's first stroke sends the red leaf the wrong way, so the solution is no more use.
-  solution = [Move.stroke(clockwise(3, 0, 1)), Move.stroke(clockwise(3, 3, 3))]
+  solution = [clockwise(3, 0, 1), clockwise(3, 3, 3)]
   lone_leaf = Puzzle(drawing("...... ...... ..R... ...... ...... ......"), solution)
-  var game = played(lone_leaf, [:stroke(counterclockwise(3, 0, 0))])
-  rescue = Move.stroke(clockwise(3, 0, 0))
+  var game = played(lone_leaf, [counterclockwise(3, 0, 0)])
+  rescue = clockwise(3, 0, 0)
   expect hint_for(game) == :play(rescue)
   expect game.play(rescue) and game.verdict() == :solved
 }
 
 test "a hopeless stroke is turned back" {
-  expect hint_for(played(course.levels[3].puzzle(), [:stroke(clockwise(3, 4, 4))])) == :turn_back
+  expect hint_for(played(course.levels[3].puzzle(), [clockwise(3, 4, 4)])) == :turn_back
 }
