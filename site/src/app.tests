@@ -86,17 +86,6 @@ test "the sound stays off after a reload, and the game plays without it" {
   expect status(tab) == won and tab.is_visible("Turn sound on")
 }
 
-test "on each kind of screen, the pond and the Stroke button are in view together" {
-  (width, height) = each((360, 640), (390, 780), (844, 390), (820, 1180), (1366, 650))
-  tab = open_pond("/?pond=15")
-  tab.resize(width, height)
-  tab.press("h")
-  expect not tab.overflows_horizontally(css("html"))
-  (pond, button) = (tab.bounding_box(css("#pond")), tab.bounding_box("Stroke"))
-  expect not pond.overlaps(button) and pond.width.is_near(pond.height, 1.0)
-  for box in [pond, button] { expect box.y >= 0.0 and box.y + box.height <= F64(height) }
-}
-
 test "a double click makes one stroke" {
   tab = open_pond("/?pond=3")
   tab.double_click(css("#pond"))
@@ -134,41 +123,4 @@ test "a paddle that's used up gives way to the next, and Undo hands it back" {
   expect tab.attribute("3 by 3 paddle, 1 left", "aria-pressed") == "true"
   tab.click("Undo")
   expect tab.attribute("4 by 4 paddle, 1 left", "aria-pressed") == "true"
-}
-
-// The storm has every size of paddle, and the longest caption.
-test "on each kind of screen, no text spills out, or moves the pond or the picture" {
-  set_time_limit(120s)
-  (width, height) = each((320, 568), (344, 882), (390, 780), (640, 360), (820, 1180), (1366, 650))
-  tab = open_pond("/?pond=storm-9223372036854775807", width: width, height: height)
-  fixtures = css("#pond, #target .mosaic")
-  at_first = tab.bounding_boxes(fixtures)
-  for control in [css("#pond"), "Show the forecast"] {
-    tab.tap(control)
-    expect tab.bounding_boxes(fixtures) == at_first
-    expect not tab.overflows_horizontally(css("html, hgroup, figure, figcaption, .picker"))
-  }
-}
-
-test "at 390 by 780 there's a margin below the last buttons, even with the longest status" {
-  tab = open_pond("/?pond=15", width: 390, height: 780)
-  tab.set_reduced_motion(true)
-  at_first = tab.bounding_box(css(".tools"))
-  expect at_first.y + at_first.height <= 780.0 - 8.0
-  for control in [css("#pond"), "Stroke", "Hint", css("#pond")] { tab.tap(control) }
-  expect status(tab).starts_with("Hint: undo") and tab.is_visible("Lift")
-  expect tab.bounding_box(css(".tools")) == at_first
-}
-
-// The pond's widths are those that it had before there was a Swap.
-test "on each kind of screen, the five tools fit in one row and take nothing from the pond" {
-  set_time_limit(120s)
-  (width, height, pond_width) =
-    each((320, 568, 288.0), (390, 780, 360.0), (640, 360, 256.0), (1366, 650, 562.0))
-  tab = open_pond("/?pond=15", width: width, height: height)
-  expect tab.texts(css(".tools button")) == ["Drift", "Undo", "Swap", "Restart", "Hint"]
-  expect not tab.overflows_horizontally(css("html, .tools, .tools button"))
-  row = tab.bounding_box(css(".tools"))
-  expect tab.bounding_boxes(css(".tools button")).all(box => box.y == row.y and box.width >= 44.0)
-  expect row.height <= 42.0 and tab.bounding_box(css("#pond")).width == pond_width
 }

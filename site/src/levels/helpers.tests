@@ -3,6 +3,7 @@ import ../rules/water { Move }
 import ./draft { Draft }
 import ./level { clockwise, counterclockwise }
 import ./made { Made }
+import ./made_code { code_of }
 
 pub const kite_picture = "...R... ..RGO.. .RGWGO. ..VGV.. ...V... ...W... ..W...."
 pub const kite_moves: List<Move> = [counterclockwise(3, 2, 2), :drift, clockwise(4, 1, 0)]
@@ -24,3 +25,5 @@ pub fn kite(name: Str = "Kite") -> Draft { drafted(name, kite_picture, kite_move
 pub const kite_code = "made-50-BwABAAAAEyAAATQyAABTUAAABQAAAAQAAABAAAAy_kn_S2l0ZQ17f723db"
 
 pub fn finished(draft: Draft) -> Made { Made.finish(draft) else panic("it has a flaw") }
+
+pub fn address_of(draft: Draft) -> Text { "/?pond={code_of(finished(draft))}" }

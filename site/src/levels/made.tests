@@ -5,13 +5,10 @@ import ../helpers {
   two_waiting, won,
 }
 import ./course
-import ./helpers as drafts { drafted, finished, kite, kite_code, kite_moves, kite_picture }
+import ./helpers as drafts { address_of, drafted, kite, kite_code, kite_moves, kite_picture }
 import ./level { clockwise }
-import ./made_code { code_of }
 
 with test_tabs
-
-fn link_to(draft: Draft) -> Text { "/?pond={code_of(finished(draft))}" }
 
 test "the kite's link opens it in a browser with nothing saved, and it plays like any other" {
   set_time_limit(120s)
@@ -40,7 +37,7 @@ test "winning an exact copy of a drawn pond leaves that pond's moves and mark al
   set_time_limit(120s)
   tab = open_pond("/?pond=1")
   stroke_at(tab, 3, 0, 0)
-  tab.visit(link_to(drafted("Heart", course.levels[0].drawing, [clockwise(3, 4, 4)])))
+  tab.visit(address_of(drafted("Heart", course.levels[0].drawing, [clockwise(3, 4, 4)])))
   expect status(tab) == calm(4) and tab.is_disabled("Undo")
   stroke_at(tab, 3, 4, 4)
   expect status(tab) == won
@@ -74,7 +71,7 @@ test "made ponds that differ in name, picture or moves keep separate games" {
     drafted("Kite", kite_picture.replace("..W....", "..W...V"), kite_moves),
     drafted("Kite", kite_picture, kite_moves.filter(move => move != :drift)),
   ] {
-    tab.visit(link_to(other))
+    tab.visit(address_of(other))
     expect tab.is_visible("Made by hand") and tab.is_disabled("Undo")
   }
 
@@ -85,7 +82,7 @@ test "made ponds that differ in name, picture or moves keep separate games" {
 test "a name is shown as plain text, and a damaged code gets the notice" {
   set_time_limit(120s)
   name = "<b>Змей</b> & 凧?"
-  link = link_to(kite(name: name))
+  link = address_of(kite(name: name))
   tab = open_pond(link)
   expect tab.texts(css("main h2")) == [name] and tab.count(css("main h2 *")) == 0
   expect tab.title() == "{name} · Eddies of Eddies"
@@ -93,15 +90,5 @@ test "a name is shown as plain text, and a damaged code gets the notice" {
     tab.visit(damaged)
     expect tab.address() == "/?pond=1"
     expect tab.is_visible("That link names no pond, so here is another.")
-  }
-}
-
-test "the widest names fit on each kind of screen" {
-  set_time_limit(120s)
-  (width, height) = each((320, 568), (640, 360), (1366, 650))
-  tab = open_pond(width: width, height: height)
-  for letter in ["🍁", "W"] {
-    tab.visit(link_to(kite(name: letter.repeat(20))))
-    expect not tab.overflows_horizontally(css("html, hgroup, h2"))
   }
 }

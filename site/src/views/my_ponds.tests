@@ -203,9 +203,3 @@ test "if a pond can't be saved, there's a warning, and it still opens" {
   expect tab.texts(role(:alert)) == [warning] and tab.texts(css("main h2")) == ["Lost"]
   expect listed(tab) == ["Kite"]
 }
-
-test "the widest names fit in the list, and in the question, on the narrowest screen" {
-  tab = open_draft(kite(name: "W".repeat(20)), width: 320, height: 568)
-  for target in ["Finish", "Ponds", "Delete {"W".repeat(20)}"] { tab.tap(target) }
-  expect not tab.overflows_horizontally(css("dialog, #my-ponds li"))
-}

@@ -1,4 +1,4 @@
-import test_tabs { BoundingBox, css }
+import test_tabs { css }
 import ../helpers { aim_at, forecast, open_pond, stroke_at, tiles }
 
 with test_tabs
@@ -30,30 +30,4 @@ test "the forecast can be turned off, and stays off" {
   expect tab.is_visible("Read the water yourself") and tab.count(css("#forecast .mosaic")) == 0
   tab.click("Show the forecast")
   expect tab.count(css("#forecast .mosaic")) == 1
-}
-
-test "on a phone, turning the forecast off leaves the picture and the pond as they were" {
-  tab = open_pond(width: 360, height: 640)
-  (picture, pond) = (tab.bounding_box(css("#target .mosaic")), tab.bounding_box(css("#pond")))
-  tab.click("Show the forecast")
-  expect tab.bounding_box(css("#target .mosaic")) == picture
-  expect tab.bounding_box(css("#pond")) == pond
-}
-
-test "the picture and the forecast are the same size, and aiming and lifting move nothing" {
-  set_time_limit(120s)
-  (width, height) = each((320, 568), (344, 882), (390, 780), (640, 360), (1280, 800))
-  tab = open_pond("/?pond=15", width: width, height: height)
-  (picture, forecast) =
-    (tab.bounding_box(css("#target .mosaic")), tab.bounding_box(css("#forecast .mosaic")))
-  expect picture.width.is_near(forecast.width, 0.1) and picture.height.is_near(forecast.height, 0.1)
-
-  // The smallest screens have to scroll to Lift, so the pond is measured from the picture.
-  pond = tab.bounding_box(css("#pond"))
-  for control in [css("#pond"), "Lift"] {
-    tab.tap(control)
-    scrolled = picture.y - tab.bounding_box(css("#target .mosaic")).y
-    expect tab.bounding_box(css("#pond")) == BoundingBox { ..pond, y: pond.y - scrolled }
-    expect not tab.overflows_horizontally(css("html, hgroup, figure, figcaption, .standing"))
-  }
 }

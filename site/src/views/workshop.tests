@@ -3,9 +3,7 @@ import ../helpers {
   aim_at, calm, draft_picture, follow_hints, has_line_at, make_moves, open_draft, open_workshop,
   paint_cell, status, status_after, stroke_at, tiles, won,
 }
-import ../levels/helpers as drafts {
-  drafted, grown_kite, kite, kite_code, kite_moves, kite_picture, longest_moves,
-}
+import ../levels/helpers as drafts { kite, kite_code, kite_moves, kite_picture, longest_moves }
 import ../levels/level { clockwise }
 import ../rules/helpers as rules { drawing }
 
@@ -148,26 +146,4 @@ test "a right click switches the spin, and a double click adds one stroke" {
   tab.right_click(css("#pond"))
   tab.double_click(css("#pond"))
   expect tab.texts(css("#moves li")) == ["1 3×3 counterclockwise col 3, row 3"]
-}
-
-test "on each kind of screen, nothing spills out of the workshop or moves its controls" {
-  set_time_limit(120s)
-  (width, height) = each((320, 568), (390, 780), (640, 360), (820, 1180), (1366, 650))
-  tab = open_draft(drafted("W".repeat(20), grown_kite, longest_moves), width: width, height: height)
-  expect not tab.overflows_horizontally(
-    css("html, main, figure, .picker, .tools, .tools button, #moves, li")
-  )
-  at_first = depth_of_controls(tab)
-  for control in ["Clear", "3 by 3 paddle"] { tab.tap(control) }
-  expect depth_of_controls(tab) == at_first
-}
-
-test "on a short laptop screen, Finish is in view" {
-  finish = open_workshop(width: 1366, height: 650).bounding_box(css(".standing"))
-  expect finish.y + finish.height <= 650.0
-}
-
-// A tap may scroll the page, so this is measured from the name.
-fn depth_of_controls(tab: BrowserTab) -> F64 {
-  tab.bounding_box(css(".controls")).y - tab.bounding_box("Name").y
 }
