@@ -179,3 +179,9 @@ pub fn tiles(tab: BrowserTab, selector: Str, side: Int) -> Text {
 
   rows.join(" ")
 }
+
+// The picture that has these rows at its top, and is green below.
+pub fn topped(rows: Str, side: Int = 7) -> Text {
+  given = rows.words().list()
+  List.filled_by(side, at => "{given.get(at) else ""}".pad_end(side, fill: '.')).join(" ")
+}

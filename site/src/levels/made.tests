@@ -79,16 +79,10 @@ test "made ponds that differ in name, picture or moves keep separate games" {
   expect status(tab) == two_waiting
 }
 
-test "a name is shown as plain text, and a damaged code gets the notice" {
+test "a name is shown as plain text" {
   set_time_limit(120s)
   name = "<b>Змей</b> & 凧?"
-  link = address_of(kite(name: name))
-  tab = open_pond(link)
+  tab = open_pond(address_of(kite(name: name)))
   expect tab.texts(css("main h2")) == [name] and tab.count(css("main h2 *")) == 0
   expect tab.title() == "{name} · Eddies of Eddies"
-  for damaged in ["/?pond=m", link[..link.size - 1], "{link}0", link.replace("BwAB", "BwAC")] {
-    tab.visit(damaged)
-    expect tab.address() == "/?pond=1"
-    expect tab.is_visible("That link names no pond, so here is another.")
-  }
 }

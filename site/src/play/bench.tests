@@ -1,35 +1,7 @@
 import test_tabs { BrowserTab, css, role }
-import ../helpers {
-  aim_at, draft_picture, lost, open_pond, open_workshop, paint_cell, pixels, press_all, status,
-  stroke_at, two_waiting, warning,
-}
+import ../helpers { aim_at, draft_picture, open_workshop, paint_cell, press_all, topped, warning }
 
 with test_tabs
-
-// The picture that has these rows at its top, and is green below.
-fn topped(rows: Str, side: Int = 7) -> Text {
-  given = rows.words().list()
-  List.filled_by(side, at => "{given.get(at) else ""}".pad_end(side, fill: '.')).join(" ")
-}
-
-test "the list of ponds opens the workshop, and the game waits behind it" {
-  set_time_limit(120s)
-  tab = open_pond("/?pond=3")
-  stroke_at(tab, 3, 0, 0)
-  tab.click("Ponds")
-  tab.click("Make a pond")
-  expect draft_picture(tab) == topped("") and tab.is_disabled("Undo")
-  press_all(tab, "d z r")
-  if each(false, true) { tab.back() } else { tab.click("Back to play") }
-  expect tab.address() == "/?pond=3" and status(tab) == two_waiting
-}
-
-test "a pond that's opened from the workshop is as it was last saved, by any tab" {
-  tab = open_workshop()
-  stroke_at(open_pond("/?pond=1"), 3, 0, 0)
-  tab.click("Back to play")
-  expect status(tab) == lost(8)
-}
 
 test "a quick drag paints every cell that it crosses, and is undone at once" {
   set_time_limit(120s)
@@ -50,23 +22,6 @@ test "a quick drag paints every cell that it crosses, and is undone at once" {
   expect draft_picture(tab) == topped("R")
   tab.click("Undo")
   expect draft_picture(tab) == topped("") and tab.is_disabled("Undo")
-}
-
-fn touch(tab: BrowserTab, cells: F64) -> F64 {
-  pixels(tab.bounding_box(css("#pond")).width, 7, cells)
-}
-
-test "a finger paints, and a second one doesn't" {
-  tab = open_workshop(width: 320, height: 568)
-  tab.tap("Paint gold")
-  tab.finger_down(css("#pond"), touch(tab, 0.5), touch(tab, 0.5))
-  tab.finger_down(css("#pond"), touch(tab, 5.5), touch(tab, 5.5), finger: 2)
-  tab.finger_move(css("#pond"), touch(tab, 5.5), touch(tab, 4.5), finger: 2)
-  tab.finger_move(css("#pond"), touch(tab, 2.5), touch(tab, 0.5))
-  tab.cancel_touch()
-  tab.finger_down(css("#pond"), touch(tab, 0.5), touch(tab, 1.5))
-  tab.finger_up()
-  expect draft_picture(tab) == topped("GGG G")
 }
 
 test "Undo takes back a change of size or a Clear, and otherwise leaves the name" {

@@ -1,5 +1,5 @@
-import test_tabs { BrowserTab }
-import ../helpers { follow_hints, open_pond }
+import test_tabs { BrowserTab, css }
+import ../helpers { follow_hints, open_pond, status, stroke_at, won }
 
 with test_tabs
 
@@ -66,4 +66,30 @@ test "a pond isn't saved until its last move is made, though it's hinted at and 
   expect tab.is_visible("all in place") and saved_names(tab).is_empty()
   tab.click("Stroke")
   expect saved_names(tab) == ["Toadstool"]
+}
+
+test "a pond that's missed isn't counted as solved" {
+  tab = open_pond()
+  stroke_at(tab, 3, 0, 0)
+  tab.click("Ponds")
+  expect tab.is_visible("0 of 15 solved. Play them in any order.")
+}
+
+test "two tabs add to the same progress" {
+  (first, second) = (open_pond(), open_pond("/?pond=6"))
+  stroke_at(first, 3, 4, 4)
+  stroke_at(second, 4, 0, 3)
+  first.click("Ponds")
+  expect first.is_visible("2 of 15 solved. Play them in any order.")
+}
+
+test "saved progress that's damaged, or storage that's full, doesn't stop the game" {
+  tab = open_pond()
+  tab.store(:local, "eddies-progress", "\{\"solved\": 7")
+  tab.reload()
+  tab.set_storage_full(true)
+  stroke_at(tab, 3, 4, 4)
+  expect status(tab) == won
+  tab.click("Next pond")
+  expect tab.texts(css("main h2")) == ["Daisy"]
 }

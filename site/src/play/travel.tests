@@ -1,9 +1,10 @@
 import random
-import test_tabs { BrowserTab, css, role }
+import test_tabs { BrowserTab, css, role, wait }
 import ../helpers {
-  follow_hints, open_pond, painted_leaves, status, stroke_at, tiles, two_waiting, won,
+  draft_picture, follow_hints, lost, open_pond, open_workshop, painted_leaves, press_all, status,
+  stroke_at, tiles, topped, two_waiting, won,
 }
-import ../levels/helpers as drafts { kite_code }
+import ../levels/helpers as drafts { address_of, kite, kite_code }
 
 with test_tabs
 
@@ -52,15 +53,58 @@ test "the last pond leads round to the first that's unsolved" {
   expect tab.address() == "/?pond=1"
 }
 
+test "solving every pond leads to wild water" {
+  set_time_limit(180s)
+  tab = open_pond()
+  tab.set_reduced_motion(true)
+  for number in 1..=15 {
+    expect tab.is_visible("Pond {number} of 15")
+    follow_hints(tab)
+    if number == 15 {
+      expect status(tab).ends_with("every picture is whole. Wild water lies ahead.")
+    }
+
+    tab.click("Next pond")
+  }
+
+  expect tab.texts(css("main h2")) == ["Gust"]
+}
+
+test "a wild pond's link opens the same pond for a friend" {
+  tab = open_pond()
+  tab.click("Ponds")
+  tab.click("Breeze 2 strokes")
+  wait(400ms)
+  tab.set_allowed(:clipboard_read, true)
+  tab.click("Copy link")
+  expect tab.is_visible("The link to this pond is copied.")
+  expect tab.address().starts_with("/?pond=breeze-")
+  expect (tab.copied() else "").starts_with("http")
+    and (tab.copied() else "").ends_with(tab.address())
+  friend = open_pond(tab.address())
+  expect tiles(friend, "#target", 7) == tiles(tab, "#target", 7)
+  expect tiles(friend, "#forecast", 7) == tiles(tab, "#forecast", 7)
+}
+
 const no_such_pond = "That link names no pond, so here is another."
 
 test "a damaged link opens the first pond, and says so once" {
   set_time_limit(120s)
-  tab = open_pond("/?pond={each("gust-12.", "16", "hail-3", "%20", "%")}")
+  tab = open_pond("/?pond={each("gust-12.", "0", "16", "duck", "hail-3", "%20", "%")}")
   expect tab.address() == "/?pond=1" and tab.texts(css("main h2")) == ["Heart"]
   expect tab.is_visible(no_such_pond)
   tab.reload()
   expect not tab.is_visible(no_such_pond)
+}
+
+test "a made pond's link that's damaged gets the notice too" {
+  set_time_limit(120s)
+  link = address_of(kite(name: "<b>Змей</b> & 凧?"))
+  tab = open_pond(link)
+  for damaged in ["/?pond=m", link[..link.size - 1], "{link}0", link.replace("BwAB", "BwAC")] {
+    tab.visit(damaged)
+    expect tab.address() == "/?pond=1" and tab.is_visible(no_such_pond)
+  }
 }
 
 test "an address with no pond, an empty one or a real one gets no notice" {
@@ -77,6 +121,25 @@ test "a damaged link passes over the ponds that are solved" {
 
 fn make_a_pond(tab: BrowserTab) {
   for control in ["Ponds", "Make a pond"] { tab.click(control) }
+}
+
+test "the list of ponds opens the workshop, and the game waits behind it" {
+  set_time_limit(120s)
+  tab = open_pond("/?pond=3")
+  stroke_at(tab, 3, 0, 0)
+  tab.click("Ponds")
+  tab.click("Make a pond")
+  expect draft_picture(tab) == topped("") and tab.is_disabled("Undo")
+  press_all(tab, "d z r")
+  if each(false, true) { tab.back() } else { tab.click("Back to play") }
+  expect tab.address() == "/?pond=3" and status(tab) == two_waiting
+}
+
+test "a pond that's opened from the workshop is as it was last saved, by any tab" {
+  tab = open_workshop()
+  stroke_at(open_pond("/?pond=1"), 3, 0, 0)
+  tab.click("Back to play")
+  expect status(tab) == lost(8)
 }
 
 test "Back to play returns to this tab's storm after a reload, whatever another tab has played" {

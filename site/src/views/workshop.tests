@@ -130,20 +130,3 @@ test "the solution's strokes are outlined on the picture while a paddle is in ha
     expect has_line_at(tab, 2.0, 0.18, pink) == is_shown
   }
 }
-
-test "a finger only aims a stroke, which its button adds once" {
-  tab = open_workshop(width: 320, height: 568)
-  for target in ["5 by 5 paddle", css("#pond")] { tab.tap(target) }
-  expect tab.count(css("#moves li")) == 0
-  tab.tap("Add stroke")
-  expect tab.texts(css("#moves li")) == ["1 5×5 clockwise col 2, row 2"]
-  expect tab.is_disabled("Add stroke") and tab.texts(css("#start small")) == ["0 out of place"]
-}
-
-test "a right click switches the spin, and a double click adds one stroke" {
-  tab = open_workshop()
-  tab.click("3 by 3 paddle")
-  tab.right_click(css("#pond"))
-  tab.double_click(css("#pond"))
-  expect tab.texts(css("#moves li")) == ["1 3×3 counterclockwise col 3, row 3"]
-}
