@@ -118,6 +118,12 @@ pub fn status_after(tab: BrowserTab, button: Str) -> Text {
 
 pub fn forecast(tab: BrowserTab) -> Text { tab.texts(css("#forecast figcaption")).join("") }
 
+// The label of what's chosen under Paint, Paddle or Spin.
+pub fn chosen(tab: BrowserTab, picker: Str) -> Text? {
+  pressed = css("[aria-label={picker}] [aria-pressed=true]")
+  if tab.count(pressed) == 0 { none } else { tab.attribute(pressed, "aria-label") }
+}
+
 // Whether the canvas has a line of this color at a point, which is given in cells.
 pub fn has_line_at(tab: BrowserTab, x: F64, y: F64, color: TestColor, side: Int = 7) -> Bool {
   width = tab.bounding_box(css("#pond")).width

@@ -1,5 +1,10 @@
+import json
 import test_tabs { BrowserTab, css, role }
-import ../helpers { aim_at, draft_picture, open_workshop, paint_cell, press_all, topped, warning }
+import ../helpers {
+  aim_at, draft_picture, open_draft, open_workshop, paint_cell, press_all, topped, warning,
+}
+import ../levels/helpers as drafts { drafted, kite }
+import ../levels/level { clockwise }
 
 with test_tabs
 
@@ -22,6 +27,28 @@ test "a quick drag paints every cell that it crosses, and is undone at once" {
   expect draft_picture(tab) == topped("R")
   tab.click("Undo")
   expect draft_picture(tab) == topped("") and tab.is_disabled("Undo")
+}
+
+type Interruption = undo | drift | drift_and_undo | other_tab
+
+test "a drag that's interrupted by another change goes on as a new step" {
+  set_time_limit(120s)
+  tab = open_draft(drafted("", topped(""), [clockwise(3, 4, 4)]))
+  aim_at(tab, 1, 0, 0)
+  tab.pointer_down()
+  match each(Interruption.all) {
+    :undo => tab.press("z")
+    :drift => tab.press("d")
+    :drift_and_undo => press_all(tab, "d z")
+    :other_tab => tab.store(:local, "eddies-draft", json.encode(kite()))
+  }
+
+  interrupted = tab.stored(:local, "eddies-draft")
+  for column in 1..=2 { aim_at(tab, 1, column, 0) }
+  tab.pointer_up()
+  expect draft_picture(tab).starts_with("RRR")
+  tab.click("Undo")
+  expect tab.stored(:local, "eddies-draft") == interrupted
 }
 
 test "Undo takes back a change of size or a Clear, and otherwise leaves the name" {

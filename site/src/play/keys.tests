@@ -1,6 +1,6 @@
 import test_tabs { BrowserTab, css, wait }
 import ../helpers {
-  aim_at, calm, forecast, let_water_rest, lost, open_pond, press_all, status, stroke_at,
+  aim_at, calm, chosen, forecast, let_water_rest, lost, open_pond, press_all, status, stroke_at,
   two_waiting, won,
 }
 
@@ -64,6 +64,41 @@ test "each arrow moves the square by one cell, and stops at the bank" {
   expect tab.texts(css("#aim")) == ["3 by 3, clockwise, from column 2 and row 4"]
   press_all(tab, "down down down up right")
   expect tab.texts(css("#aim")) == ["3 by 3, clockwise, from column 3 and row 4"]
+}
+
+test "an arrow aims with Shift held, but not with Control, Alt or Meta, on either screen" {
+  (address, at_first, moved) = each(
+    (
+      "/?pond=1",
+      "3 by 3, clockwise, from column 2 and row 3",
+      "3 by 3, clockwise, from column 2 and row 4",
+    ),
+    ("/?workshop", "Column 3, row 4 is green", "Column 3, row 5 is green"),
+  )
+
+  tab = open_pond(address)
+  for key in ["left", "ctrl+down", "alt+down", "meta+down"] {
+    tab.press(key)
+    expect tab.texts(css("#aim")) == [at_first]
+  }
+
+  tab.press("shift+down")
+  expect tab.texts(css("#aim")) == [moved]
+}
+
+test "P goes round the paddles that are left" {
+  tab = open_pond("/?pond=15")
+  for label in ["3 by 3 paddle, 2 left", "4 by 4 paddle, 1 left", "5 by 5 paddle, 1 left"] {
+    tab.press("p")
+    expect chosen(tab, "Paddle") == label
+  }
+
+  stroke_at(tab, 5, 0, 0, side: 8)
+  expect chosen(tab, "Paddle") == "3 by 3 paddle, 2 left"
+  for label in ["4 by 4 paddle, 1 left", "3 by 3 paddle, 2 left"] {
+    tab.press("p")
+    expect chosen(tab, "Paddle") == label
+  }
 }
 
 test "once a game is over, the keys for a hint, a drift and a paddle do nothing" {

@@ -1,8 +1,8 @@
 import random
 import test_tabs { BrowserTab, css, role, wait }
 import ../helpers {
-  draft_picture, follow_hints, lost, open_pond, open_workshop, painted_leaves, press_all, status,
-  stroke_at, tiles, topped, two_waiting, won,
+  calm, draft_picture, follow_hints, lost, open_pond, open_workshop, painted_leaves, press_all,
+  status, stroke_at, tiles, topped, two_waiting, won,
 }
 import ../levels/helpers as drafts { address_of, kite, kite_code }
 
@@ -133,6 +133,16 @@ test "the list of ponds opens the workshop, and the game waits behind it" {
   press_all(tab, "d z r")
   if each(false, true) { tab.back() } else { tab.click("Back to play") }
   expect tab.address() == "/?pond=3" and status(tab) == two_waiting
+}
+
+test "a pond that's won stays so when it's chosen again, but opens afresh from the workshop" {
+  tab = open_pond()
+  stroke_at(tab, 3, 4, 4)
+  for control in ["Ponds", "1. Heart, solved"] { tab.click(control) }
+  expect status(tab) == won and tab.is_visible("Next pond")
+  make_a_pond(tab)
+  tab.click("Back to play")
+  expect tab.address() == "/?pond=1" and status(tab) == calm(4) and tab.is_disabled("Undo")
 }
 
 test "a pond that's opened from the workshop is as it was last saved, by any tab" {

@@ -1,5 +1,5 @@
-import test_tabs { BrowserTab, css }
-import ../helpers { draft_picture, open_workshop, press_all, status }
+import test_tabs { css }
+import ../helpers { chosen, draft_picture, open_workshop, press_all, status }
 
 with test_tabs
 
@@ -19,6 +19,37 @@ test "a pond can be made by the keys alone" {
   expect tab.is_focused(css("#moves"))
   tab.press_in("Finish", "enter")
   expect tab.is_visible("4 by 4 paddle, 1 left") and status(tab).starts_with("Calm water")
+}
+
+test "C goes round the colors, and P takes up the paddle that was put down before it changes it" {
+  tab = open_workshop()
+  for color in ["orange", "gold", "white", "violet", "green", "red"] {
+    tab.press("c")
+    expect chosen(tab, "Paint") == "Paint {color}"
+  }
+
+  for size in [3, 4] {
+    tab.press("p")
+    expect chosen(tab, "Paddle") == "{size} by {size} paddle" and chosen(tab, "Paint") is none
+  }
+
+  tab.press("c")
+  expect chosen(tab, "Paint") == "Paint green" and chosen(tab, "Paddle") is none
+  tab.press("p")
+  expect chosen(tab, "Paddle") == "4 by 4 paddle"
+}
+
+test "the help lists the workshop's keys, and an Escape that's held down only closes it" {
+  tab = open_workshop()
+  press_all(tab, "p left")
+  tab.click("How to play")
+  expect tab.texts(css(".keys dd")) == ["C", "P", "S", "Esc", "D", "Z"]
+  tab.key_down("escape")
+  tab.key_repeat("escape")
+  tab.key_up("escape")
+  expect tab.count(css("dialog")) == 0 and tab.is_enabled("Add stroke")
+  tab.press("escape")
+  expect tab.is_disabled("Add stroke")
 }
 
 test "the name's field keeps its own keys" {

@@ -108,6 +108,18 @@ test "Edit asks nothing while the draft is blank, or My ponds has what it would 
   expect tab.is_visible(question)
 }
 
+test "Edit asks about a blank draft that has grown, until it's shrunk again" {
+  set_time_limit(120s)
+  tab = open_draft(kite())
+  tab.click("Finish")
+  expect tab.is_visible("Its maker mends this pond in 2 strokes.")
+  tab.back()
+  for control in ["Clear", "8 by 8 pond", "Ponds", "Edit Kite"] { tab.click(control) }
+  expect tab.is_visible(question)
+  for control in ["Cancel", "Close", "7 by 7 pond", "Ponds", "Edit Kite"] { tab.click(control) }
+  expect not tab.is_visible(question) and tab.stored(:local, "eddies-draft") == json.encode(kite())
+}
+
 test "Edit asks about a draft that differs in any way from a blank one and from My ponds" {
   set_time_limit(180s)
   green = Draft.blank().picture.letters()

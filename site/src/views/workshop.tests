@@ -92,6 +92,16 @@ test "the start follows the moves, and Undo brings back a move, a drag or a Clea
   expect tab.texts(css("#moves li")) == kite_listed
 }
 
+test "a double click on a move's ✕ removes two moves, and each has its own Undo" {
+  tab = open_draft(kite())
+  tab.click("3 by 3 paddle")
+  tab.double_click("Remove move 1")
+  expect tab.texts(css("#moves li")) == ["1 4×4 clockwise col 2, row 1"]
+  expect status_after(tab, "Undo") == "Move 1 drifts on calm water."
+  expect status_after(tab, "Undo") == "This pond is ready to play."
+  expect tab.texts(css("#moves li")) == kite_listed
+}
+
 test "the largest pond takes no more moves, has a short link, and is won by the hints" {
   set_time_limit(180s)
   tab = open_draft(kite())
