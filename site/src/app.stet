@@ -3,7 +3,7 @@ import widgets/dialog
 import widgets/toasts
 import ./levels/course
 import ./play/bench
-import ./play/keys
+import ./play/game_keys
 import ./play/mine
 import ./play/preferences
 import ./play/progress
@@ -37,7 +37,9 @@ var overlay: Overlay? = none
 view Page() {
   <div
     class="millpond dark"
-    on.keydown={if travel.is_in_workshop { workshop_keys.press(event) } else { keys.press(event) }}
+    on.keydown={
+      if travel.is_in_workshop { workshop_keys.press(event) } else { game_keys.press(event) }
+    }
   >
     <Masthead/>
     if travel.is_in_workshop { <Workshop/> } else { <Play/> }

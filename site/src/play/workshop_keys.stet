@@ -1,8 +1,8 @@
 // The workshop's shortcuts, which are the game's wherever it has the same thing to do.
-import widgets/shortcuts { Command, Listener }
+import widgets/shortcuts { Command }
 import ./bench
 import ./hand
-import ./keys { arrow_step }
+import ./keyboard
 
 pub type Action = next_color | next_paddle | flip_spin | lift | drift | undo
 
@@ -15,24 +15,7 @@ pub live commands = [
   Command { id: Action.undo, label: "Undo", keys: "z" },
 ]
 
-var listener = Listener()
-
-pub fn press(event: KeyEvent) {
-  // An Escape that has closed a dialog may still be held down.
-  if event.in_text_field or (event.key == "Escape" and event.repeat) { return }
-
-  if arrow_step(event.key) is some((across, down)) and not (event.alt or event.meta or event.ctrl) {
-    event.prevent_default()
-    hand.nudge(across, down)
-  } else if @listener.press(event, @commands) is some(action) {
-    run(action)
-  } else {
-    return
-  }
-
-  // Enter should now work on the pond, and not press whichever button was last used.
-  Window.focus("pond")
-}
+pub fn press(event: KeyEvent) { keyboard.press(event, @commands, run, hand.nudge) }
 
 fn run(action: Action) {
   match action {

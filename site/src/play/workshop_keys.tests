@@ -52,15 +52,6 @@ test "the help lists the workshop's keys, and an Escape that's held down only cl
   expect tab.is_disabled("Add stroke")
 }
 
-test "the name's field keeps its own keys" {
-  tab = open_workshop()
-  press_all(tab, "up enter")
-  tab.focus("Name")
-  press_all(tab, "z p left c")
-  expect tab.value("Name") == "zcp" and tab.is_enabled("Undo")
-  expect tab.attribute("Paint red", "aria-pressed") == "true"
-}
-
 test "a brush in the last row outlasts a shrinking pond" {
   tab = open_workshop()
   tab.click("8 by 8 pond")

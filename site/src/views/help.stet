@@ -1,6 +1,6 @@
 import widgets/dialog
 import widgets/shortcuts
-import ../play/keys
+import ../play/game_keys
 import ../play/layout { middle_of }
 import ../play/travel
 import ../play/workshop_keys
@@ -60,7 +60,7 @@ pub view Help(on.close) {
         "Click to stroke, and right-click to switch the spin. With a finger, tap to aim and then "
         "press Stroke or Lift. With the keyboard, the arrows aim, Enter strokes and Escape lifts."
       </p>
-      <div class="keys wide-only"><shortcuts.Sheet commands={keys.commands}/></div>
+      <div class="keys wide-only"><shortcuts.Sheet commands={game_keys.commands}/></div>
     }
   </dialog.Dialog>
 }

@@ -1,5 +1,6 @@
-// The keyboard's shortcuts. The help lists these same commands.
-import widgets/shortcuts { Command, Listener }
+// The game's shortcuts. The help lists these same commands.
+import widgets/shortcuts { Command }
+import ./keyboard
 import ./session
 
 pub type Action = flip_spin | next_paddle | lift | drift | undo | swap | restart | hint
@@ -15,32 +16,7 @@ pub live commands = [
   Command { id: Action.hint, label: "Hint", keys: "h" },
 ]
 
-var listener = Listener()
-
-pub fn press(event: KeyEvent) {
-  // An Escape that has closed a dialog may still be held down.
-  if event.key == "Escape" and event.repeat { return }
-
-  if arrow_step(event.key) is some((across, down)) and not (event.alt or event.meta or event.ctrl) {
-    event.prevent_default()
-    session.nudge_paddle(across, down)
-  } else if @listener.press(event, @commands) is some(action) {
-    run(action)
-  } else {
-    return
-  }
-
-  // Enter should now make the stroke, and not press whichever button was last used.
-  Window.focus("pond")
-}
-
-pub table arrow_step(key: Str) -> (F64, F64)? {
-  "ArrowLeft"  => some((-1.0, 0.0))
-  "ArrowRight" => some((1.0, 0.0))
-  "ArrowUp"    => some((0.0, -1.0))
-  "ArrowDown"  => some((0.0, 1.0))
-  else         => none
-}
+pub fn press(event: KeyEvent) { keyboard.press(event, @commands, run, session.nudge_paddle) }
 
 fn run(action: Action) {
   match action {

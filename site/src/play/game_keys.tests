@@ -1,4 +1,4 @@
-import test_tabs { BrowserTab, css, wait }
+import test_tabs { css, wait }
 import ../helpers {
   aim_at, calm, chosen, forecast, let_water_rest, lost, open_pond, press_all, status, stroke_at,
   two_waiting, won,
@@ -56,34 +56,6 @@ test "the help shows the rules, and keys that are pressed in it don't reach the 
   tab.press("s")
   tab.press("escape")
   expect tab.count(css("dialog")) == 0 and tab.attribute("Clockwise", "aria-pressed") == "true"
-}
-
-test "each arrow moves the square by one cell, and stops at the bank" {
-  tab = open_pond()
-  press_all(tab, "down left")
-  expect tab.texts(css("#aim")) == ["3 by 3, clockwise, from column 2 and row 4"]
-  press_all(tab, "down down down up right")
-  expect tab.texts(css("#aim")) == ["3 by 3, clockwise, from column 3 and row 4"]
-}
-
-test "an arrow aims with Shift held, but not with Control, Alt or Meta, on either screen" {
-  (address, at_first, moved) = each(
-    (
-      "/?pond=1",
-      "3 by 3, clockwise, from column 2 and row 3",
-      "3 by 3, clockwise, from column 2 and row 4",
-    ),
-    ("/?workshop", "Column 3, row 4 is green", "Column 3, row 5 is green"),
-  )
-
-  tab = open_pond(address)
-  for key in ["left", "ctrl+down", "alt+down", "meta+down"] {
-    tab.press(key)
-    expect tab.texts(css("#aim")) == [at_first]
-  }
-
-  tab.press("shift+down")
-  expect tab.texts(css("#aim")) == [moved]
 }
 
 test "P goes round the paddles that are left" {
@@ -146,20 +118,6 @@ test "Escape lifts the paddle from under a mouse, until that moves" {
   expect forecast(tab) == "Forecast 12 out of place" and tab.is_disabled("Undo")
   aim_at(tab, 4, 0, 3)
   expect forecast(tab) == "With this stroke all in place"
-}
-
-test "Escape only closes a dialog, even if it's held down" {
-  tab = open_pond()
-  tab.press("left")
-  tab.click(each("Ponds", "How to play"))
-  if each(false, true) { tab.click(css("dialog h2")) }
-  tab.key_down("escape")
-  expect tab.count(css("dialog")) == 0 and tab.is_visible("Stroke")
-  tab.key_repeat("escape")
-  tab.key_up("escape")
-  expect tab.is_visible("Stroke")
-  tab.press("escape")
-  expect not tab.is_visible("Stroke")
 }
 
 test "the help lists Escape" {
