@@ -1,7 +1,7 @@
 // The workshop's shortcuts, which are the game's wherever it has the same thing to do.
 import widgets/shortcuts { Command }
 import ./bench
-import ./hand
+import ./toolbox
 import ./keyboard
 
 pub type Action = next_color | next_paddle | flip_spin | lift | drift | undo
@@ -15,14 +15,14 @@ pub live commands = [
   Command { id: Action.undo, label: "Undo", keys: "z" },
 ]
 
-pub fn press(event: KeyEvent) { keyboard.press(event, @commands, run, hand.nudge) }
+pub fn press(event: KeyEvent) { keyboard.press(event, @commands, run, toolbox.nudge) }
 
 fn run(action: Action) {
   match action {
-    :next_color => hand.choose_next_color()
-    :next_paddle => hand.choose_next_size()
-    :flip_spin => hand.flip_spin()
-    :lift => hand.lift()
+    :next_color => toolbox.choose_next_color()
+    :next_paddle => toolbox.choose_next_size()
+    :flip_spin => toolbox.flip_spin()
+    :lift => toolbox.lift()
     :drift => bench.add(:drift)
     :undo => bench.undo()
   }

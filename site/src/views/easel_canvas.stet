@@ -1,7 +1,7 @@
 import browser
 import ../paint/easel { Easel }
 import ../play/bench
-import ../play/hand
+import ../play/toolbox
 import ../play/paddle { is_plain_click, only_aims }
 import ./pond_canvas { aim_in_words }
 
@@ -12,12 +12,12 @@ fn animate(canvas: HTMLCanvasElement) {
     time = if Window.matches_media("(prefers-reduced-motion: reduce)") { 0.0 } else { now / 1000.0 }
 
     // The strokes would only be in the way of painting.
-    moves = if hand.tool == :paddle { bench.draft.moves } else { [] }
+    moves = if toolbox.tool == :paddle { bench.draft.moves } else { [] }
     Easel {
       picture: bench.draft.picture,
       moves,
-      brushed: hand.brushed,
-      aimed: hand.aimed,
+      brushed: toolbox.brushed,
+      aimed: toolbox.aimed,
       time,
     }.paint(pen)
   }
@@ -34,26 +34,26 @@ pub view EaselCanvas() {
     @is_by_touch = only_aims(event)
     if (@held is some(id) and id != event.id) or event.button != 0 or event.ctrl { return }
     @held = event.id
-    hand.press(event)
+    toolbox.press(event)
   }
 
   fn follow(event: PointerEvent) {
     if @held == event.id {
-      hand.drag(event)
+      toolbox.drag(event)
     } else if @held is none and not event.touch {
-      hand.hover(event)
+      toolbox.hover(event)
     }
   }
 
   fn release(event: PointerEvent) {
     if @held != event.id { return }
     @held = none
-    hand.release()
+    toolbox.release()
   }
 
   fn confirm(event: KeyEvent) {
     event.prevent_default()
-    if not event.repeat { hand.confirm() }
+    if not event.repeat { toolbox.confirm() }
   }
 
   <canvas
@@ -67,15 +67,15 @@ pub view EaselCanvas() {
     on.pointermove={follow(event)}
     on.pointerup={release(event)}
     on.pointercancel={release(event)}
-    on.pointerleave={if hand.paddle.grip == :hovering { hand.lift() }}
-    on.click={if is_plain_click(event) and not @is_by_touch { hand.stroke() }}
-    on.contextmenu.prevent={if hand.tool == :paddle and not @is_by_touch { hand.flip_spin() }}
+    on.pointerleave={if toolbox.paddle.grip == :hovering { toolbox.lift() }}
+    on.click={if is_plain_click(event) and not @is_by_touch { toolbox.stroke() }}
+    on.contextmenu.prevent={if toolbox.tool == :paddle and not @is_by_touch { toolbox.flip_spin() }}
     on.keydown={if event.key is "Enter" | " " { confirm(event) }}
   ></canvas>
   <p id="aim" class="sr-only" aria-live="polite">
-    if hand.paddle.grip != :placed { return }
-    if hand.aimed is some(stroke) { {aim_in_words(stroke)} }
-    if hand.brushed is some(cell) {
+    if toolbox.paddle.grip != :placed { return }
+    if toolbox.aimed is some(stroke) { {aim_in_words(stroke)} }
+    if toolbox.brushed is some(cell) {
       "Column {cell.column + 1}, row {cell.row + 1} is {bench.draft.picture.color_at(cell).name}"
     }
   </p>

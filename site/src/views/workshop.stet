@@ -5,7 +5,7 @@ import ../levels/draft { Draft, paddle_sizes, sides }
 import ../levels/name { Field }
 import ../paint/species { species_of }
 import ../play/bench
-import ../play/hand
+import ../play/toolbox
 import ../play/travel
 import ../rules/picture { Color }
 import ./controls { SpinPicker }
@@ -13,7 +13,7 @@ import ./easel_canvas { EaselCanvas }
 import ./mosaic { Mosaic }
 import ./move_list { MoveList }
 
-live advice = if hand.tool != :paddle {
+live advice = if toolbox.tool != :paddle {
   "Click or drag to paint the picture. Then pick a paddle, and add the strokes that solve it."
 } else if bench.draft.strokes_left() > 0 {
   "Add the strokes that solve your pond, in order. The start is jumbled to match."
@@ -36,9 +36,9 @@ pub view Workshop() {
       <Palette/>
       <PaddlePicker/>
       <SpinPicker
-        chosen={hand.paddle.spin}
+        chosen={toolbox.paddle.spin}
         is_disabled={bench.draft.strokes_left() == 0}
-        on.choose={hand.choose_spin(value)}
+        on.choose={toolbox.choose_spin(value)}
       />
       <Tools/>
       <div class="standing" class.solved={bench.flaw is none}>
@@ -137,8 +137,8 @@ view Palette() {
         <button
           aria-label="Paint {color.name}"
           title="{color.name} {species.name}"
-          aria-pressed={hand.tool == :brush(color)}
-          on.click={hand.choose_color(color)}
+          aria-pressed={toolbox.tool == :brush(color)}
+          on.click={toolbox.choose_color(color)}
         >
           <svg viewBox="-52 -52 104 104" aria-hidden="true">
             <path d={species.outline} fill={species.tint} stroke={species.rim} stroke-width="3"/>
@@ -157,9 +157,9 @@ view PaddlePicker() {
       for size in paddle_sizes {
         <button
           aria-label="{size} by {size} paddle"
-          aria-pressed={hand.tool == :paddle and size == hand.paddle.size}
+          aria-pressed={toolbox.tool == :paddle and size == toolbox.paddle.size}
           disabled={bench.draft.strokes_left() == 0}
-          on.click={hand.choose_size(size)}
+          on.click={toolbox.choose_size(size)}
         >
           "{size}×{size}"
         </button>
@@ -171,10 +171,10 @@ view PaddlePicker() {
 view Tools() {
   <div class="tools">
     <button
-      class.ready={hand.aimed is not none and hand.paddle.grip == :placed}
+      class.ready={toolbox.aimed is not none and toolbox.paddle.grip == :placed}
       aria-label="Add stroke"
-      disabled={hand.aimed is none}
-      on.click={hand.stroke()}
+      disabled={toolbox.aimed is none}
+      on.click={toolbox.stroke()}
     >
       <Icon name={icons.plus}/>
       "Stroke"
