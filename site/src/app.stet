@@ -63,7 +63,7 @@ view Play() {
     <div class="controls">
       <PaddlePicker/>
       <SpinPicker
-        chosen={session.paddle.spin}
+        chosen={session.hand.paddle.spin}
         is_disabled={session.is_over}
         on.choose={session.choose_spin(value)}
       />

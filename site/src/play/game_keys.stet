@@ -16,13 +16,13 @@ pub live commands = [
   Command { id: Action.hint, label: "Hint", keys: "h" },
 ]
 
-pub fn press(event: KeyEvent) { keyboard.press(event, @commands, run, session.nudge_paddle) }
+pub fn press(event: KeyEvent) { keyboard.press(event, @commands, run, session.nudge) }
 
 fn run(action: Action) {
   match action {
     :flip_spin => session.flip_spin()
     :next_paddle => session.choose_next_size()
-    :lift => session.lift_paddle()
+    :lift => session.lift()
     :drift => session.drift()
     :undo => session.undo()
     :swap => session.swap()

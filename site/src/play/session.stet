@@ -5,6 +5,7 @@ import ../rules/game { Game, Verdict }
 import ../rules/hint { Hint, hint_for }
 import ../rules/water { Move }
 import ../rules/whirlpool { Spin, Whirlpool }
+import ./hand { Hand }
 import ./kept
 import ./layout { middle_of }
 import ./motion { Motion }
@@ -17,7 +18,7 @@ const first_place = Place.numbered(1)
 pub var place = first_place
 pub var game = kept.game_at(first_place, first_place.level().puzzle())
 pub var motion = Motion.after(@game.puzzle.start, @game.water().beats)
-pub var paddle = first_paddle(@game)
+pub var hand = Hand { paddle: first_paddle(@game) }
 pub var seconds_since_win = 0.0
 
 // The hint that was asked for, until the game next changes.
@@ -36,11 +37,7 @@ pub live can_swap = @game.swapped() is not none
 pub live sizes_left = @game.sizes_left()
 
 // The stroke that the player is about to make.
-pub live aimed: Whirlpool? = if @paddle.grip == :lifted or @is_over {
-  none
-} else {
-  some(@paddle.stroke(@game.side()))
-}
+pub live aimed: Whirlpool? = if @is_over { none } else { @hand.aimed_stroke(@game.side()) }
 
 // The leaves that have come to rest on the screen are those that the game judges.
 tested claim if @is_at_rest {
@@ -49,7 +46,7 @@ tested claim if @is_at_rest {
 
 // The game is on the pond that's named, and the paddle in hand is one that can still be used.
 tested claim @game.puzzle == @level.puzzle()
-tested claim @is_over or @sizes_left.has(@paddle.size)
+tested claim @is_over or @sizes_left.has(@hand.paddle.size)
 
 // A hint is never left over from an earlier move.
 tested claim if @hint is some(:play(move)) { @game.allows(move) }
@@ -58,7 +55,7 @@ pub fn open(place: Place) {
   @place = place
   @game = kept.game_at(place, @level.puzzle())
   @motion = Motion.after(@game.puzzle.start, @water.beats)
-  @paddle = first_paddle(@game)
+  @hand = Hand { paddle: first_paddle(@game) }
   @hint = none
 }
 
@@ -82,38 +79,34 @@ pub fn let_time_pass(seconds: F64) {
   @seconds_since_win = if @verdict == :solved { @seconds_since_win + seconds } else { 0.0 }
 }
 
-pub fn press_pond(event: PointerEvent) { @paddle.press(event, @game.side()) }
+pub fn press(event: PointerEvent) { @hand.press(event, @game.side()) }
 
-pub fn follow_pointer(event: PointerEvent) { @paddle.follow(event, @game.side()) }
+pub fn follow(event: PointerEvent) { @hand.follow(event, @game.side()) }
 
-pub fn lift_paddle() { @paddle.lift() }
+pub fn leave() { @hand.leave() }
 
-pub fn nudge_paddle(across: F64, down: F64) { @paddle.nudge(across, down, @game.side()) }
+pub fn lift() { @hand.lift() }
 
-pub fn choose_spin(spin: Spin) { @paddle.spin = spin }
+pub fn nudge(across: F64, down: F64) { @hand.nudge_stroke(across, down, @game.side()) }
 
-pub fn flip_spin() { choose_spin(@paddle.spin.opposite()) }
+pub fn choose_spin(spin: Spin) { @hand.paddle.spin = spin }
 
-pub fn choose_size(size: Int) { @paddle.size = size }
+pub fn flip_spin() { @hand.paddle.flip_spin() }
 
-pub fn choose_next_size() {
-  choose_size(
-    @sizes_left.first_where(size => size > @paddle.size) else @sizes_left.first() else return
-  )
-}
+pub fn choose_size(size: Int) { @hand.paddle.size = size }
+
+pub fn choose_next_size() { @hand.paddle.choose_next_size(@sizes_left) }
 
 pub fn stroke() {
   play(:stroke(@aimed else return))
-
-  // A second tap or key press mustn't spend another stroke on the same square.
-  if @paddle.grip == :placed { lift_paddle() }
+  @hand.end_stroke()
 }
 
 pub fn drift() { play(:drift) }
 
 fn play(move: Move) {
   if not @game.play(move) { return }
-  if not @sizes_left.has(@paddle.size) { choose_next_size() }
+  if not @sizes_left.has(@hand.paddle.size) { choose_next_size() }
   follow_up_move()
 }
 
@@ -151,13 +144,9 @@ pub fn ask_for_hint() {
   if @is_over { return }
   @hint = hint_for(@game)
   if @hint is some(:play(:stroke(hinted))) {
-    @paddle = Paddle {
-      size: hinted.size,
-      spin: hinted.spin,
-      point: middle_of(hinted),
-      grip: :placed,
-    }
+    paddle = Paddle { size: hinted.size, spin: hinted.spin }
+    @hand = Hand { paddle, point: middle_of(hinted), grip: :placed }
   } else {
-    lift_paddle()
+    lift()
   }
 }

@@ -12,7 +12,7 @@ pub view PaddlePicker() {
         left = session.game.paddles_left(size)
         <button
           aria-label="{size} by {size} paddle, {left} left"
-          aria-pressed={left > 0 and size == session.paddle.size}
+          aria-pressed={left > 0 and size == session.hand.paddle.size}
           disabled={left == 0 or session.is_over}
           on.click={session.choose_size(size)}
         >

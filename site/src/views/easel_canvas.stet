@@ -2,7 +2,7 @@ import browser
 import ../paint/easel { Easel }
 import ../play/bench
 import ../play/toolbox
-import ../play/paddle { is_plain_click, only_aims }
+import ../play/hand { is_plain_click, only_aims }
 import ./pond_canvas { aim_in_words }
 
 fn animate(canvas: HTMLCanvasElement) {
@@ -41,7 +41,7 @@ pub view EaselCanvas() {
     if @held == event.id {
       toolbox.drag(event)
     } else if @held is none and not event.touch {
-      toolbox.hover(event)
+      toolbox.follow(event)
     }
   }
 
@@ -67,13 +67,13 @@ pub view EaselCanvas() {
     on.pointermove={follow(event)}
     on.pointerup={release(event)}
     on.pointercancel={release(event)}
-    on.pointerleave={if toolbox.paddle.grip == :hovering { toolbox.lift() }}
+    on.pointerleave={toolbox.leave()}
     on.click={if is_plain_click(event) and not @is_by_touch { toolbox.stroke() }}
     on.contextmenu.prevent={if toolbox.tool == :paddle and not @is_by_touch { toolbox.flip_spin() }}
     on.keydown={if event.key is "Enter" | " " { confirm(event) }}
   ></canvas>
   <p id="aim" class="sr-only" aria-live="polite">
-    if toolbox.paddle.grip != :placed { return }
+    if toolbox.hand.grip != :placed { return }
     if toolbox.aimed is some(stroke) { {aim_in_words(stroke)} }
     if toolbox.brushed is some(cell) {
       "Column {cell.column + 1}, row {cell.row + 1} is {bench.draft.picture.color_at(cell).name}"

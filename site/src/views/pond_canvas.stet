@@ -1,6 +1,6 @@
 import browser
 import ../paint/scene { Scene }
-import ../play/paddle { is_plain_click, only_aims }
+import ../play/hand { is_plain_click, only_aims }
 import ../play/session
 import ../play/travel
 import ../rules/whirlpool { Whirlpool }
@@ -46,7 +46,7 @@ pub view PondCanvas() {
 
   fn press(event: PointerEvent) {
     @is_by_touch = only_aims(event)
-    session.press_pond(event)
+    session.press(event)
   }
 
   fn confirm(event: KeyEvent) {
@@ -64,13 +64,13 @@ pub view PondCanvas() {
     class.playable={not session.is_over}
     on.mount={await animate(element)}
     on.pointerdown={press(event)}
-    on.pointermove={session.follow_pointer(event)}
-    on.pointerleave={if session.paddle.grip == :hovering { session.lift_paddle() }}
+    on.pointermove={session.follow(event)}
+    on.pointerleave={session.leave()}
     on.click={if is_plain_click(event) and not @is_by_touch { session.stroke() }}
     on.contextmenu.prevent={if not @is_by_touch { session.flip_spin() }}
     on.keydown={if event.key is "Enter" | " " { confirm(event) }}
   ></canvas>
   <p id="aim" class="sr-only" aria-live="polite">
-    if session.aimed is some(stroke) and session.paddle.grip == :placed { {aim_in_words(stroke)} }
+    if session.aimed is some(stroke) and session.hand.grip == :placed { {aim_in_words(stroke)} }
   </p>
 }

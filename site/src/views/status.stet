@@ -42,8 +42,8 @@ pub view Status() {
       <button class="primary" on.click={travel.go_to_next()}>"Next pond"</button>
     } else if session.verdict == :missed {
       <button class="primary" on.click={session.restart()}>"Try again"</button>
-    } else if session.aimed is not none and session.paddle.grip == :placed {
-      <button on.click={session.lift_paddle()}>"Lift"</button>
+    } else if session.aimed is not none and session.hand.grip == :placed {
+      <button on.click={session.lift()}>"Lift"</button>
       <button class="primary" on.click={session.stroke()}>"Stroke"</button>
     }
   </div>

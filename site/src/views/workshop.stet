@@ -36,7 +36,7 @@ pub view Workshop() {
       <Palette/>
       <PaddlePicker/>
       <SpinPicker
-        chosen={toolbox.paddle.spin}
+        chosen={toolbox.hand.paddle.spin}
         is_disabled={bench.draft.strokes_left() == 0}
         on.choose={toolbox.choose_spin(value)}
       />
@@ -157,7 +157,7 @@ view PaddlePicker() {
       for size in paddle_sizes {
         <button
           aria-label="{size} by {size} paddle"
-          aria-pressed={toolbox.tool == :paddle and size == toolbox.paddle.size}
+          aria-pressed={toolbox.tool == :paddle and size == toolbox.hand.paddle.size}
           disabled={bench.draft.strokes_left() == 0}
           on.click={toolbox.choose_size(size)}
         >
@@ -171,7 +171,7 @@ view PaddlePicker() {
 view Tools() {
   <div class="tools">
     <button
-      class.ready={toolbox.aimed is not none and toolbox.paddle.grip == :placed}
+      class.ready={toolbox.aimed is not none and toolbox.hand.grip == :placed}
       aria-label="Add stroke"
       disabled={toolbox.aimed is none}
       on.click={toolbox.stroke()}

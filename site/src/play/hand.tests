@@ -6,13 +6,16 @@ fn over_square(left: Int, top: Int) -> PointerEvent {
   PointerEvent { x, y, width: 1000.0, height: 1000.0 }
 }
 
-fn aimed_square(paddle: Paddle) -> (Int, Int) { (paddle.stroke(7).left, paddle.stroke(7).top) }
+fn aimed_square(hand: Hand) -> (Int, Int) {
+  stroke = hand.nearest_stroke(7)
+  (stroke.left, stroke.top)
+}
 
 test "a pen's aim stays where it tapped, as it passes over the pond to the Stroke button" {
-  var paddle = Paddle { size: 3 }
-  paddle.press(PointerEvent { ..over_square(1, 3), pen: true, pressure: 0.5 }, 7)
-  paddle.follow(PointerEvent { ..over_square(4, 4), pen: true, pressure: 0.0 }, 7)
-  expect aimed_square(paddle) == (1, 3) and paddle.grip == :placed
+  var hand = Hand { paddle: Paddle { size: 3 } }
+  hand.press(PointerEvent { ..over_square(1, 3), pen: true, pressure: 0.5 }, 7)
+  hand.follow(PointerEvent { ..over_square(4, 4), pen: true, pressure: 0.0 }, 7)
+  expect aimed_square(hand) == (1, 3) and hand.grip == :placed
 }
 
 type Offset = Int where 0 <= it <= 4
@@ -21,18 +24,18 @@ type Gesture = finger_tap | finger_drag | pen_tap | pen_drag | pen_in_air | mous
 test "the paddle is under the mouse, or else waits on the square that was last touched" (
   gestures: List<(Gesture, Offset, Offset)>,
 ) {
-  var paddle = Paddle { size: 3 }, expected = (aimed_square(paddle), Grip.lifted)
+  var hand = Hand { paddle: Paddle { size: 3 } }, expected = (aimed_square(hand), Grip.lifted)
   for (gesture, left, top) in gestures {
     event = over_square(left, top)
     match gesture {
       // Some screens report no pressure for a finger, and a pen's may be 0 as it lands.
-      :finger_tap => paddle.press(PointerEvent { ..event, touch: true }, 7)
-      :finger_drag => paddle.follow(PointerEvent { ..event, touch: true }, 7)
-      :pen_tap => paddle.press(PointerEvent { ..event, pen: true }, 7)
-      :pen_drag => paddle.follow(PointerEvent { ..event, pen: true, pressure: 0.01 }, 7)
-      :pen_in_air => paddle.follow(PointerEvent { ..event, pen: true }, 7)
-      :mouse_move => paddle.follow(event, 7)
-      :mouse_press => paddle.press(PointerEvent { ..event, pressure: 0.5 }, 7)
+      :finger_tap => hand.press(PointerEvent { ..event, touch: true }, 7)
+      :finger_drag => hand.follow(PointerEvent { ..event, touch: true }, 7)
+      :pen_tap => hand.press(PointerEvent { ..event, pen: true }, 7)
+      :pen_drag => hand.follow(PointerEvent { ..event, pen: true, pressure: 0.01 }, 7)
+      :pen_in_air => hand.follow(PointerEvent { ..event, pen: true }, 7)
+      :mouse_move => hand.follow(event, 7)
+      :mouse_press => hand.press(PointerEvent { ..event, pressure: 0.5 }, 7)
     }
 
     match gesture {
@@ -41,6 +44,6 @@ test "the paddle is under the mouse, or else waits on the square that was last t
       :pen_in_air => {}
     }
 
-    expect (aimed_square(paddle), paddle.grip) == expected
+    expect (aimed_square(hand), hand.grip) == expected
   }
 }
