@@ -44,13 +44,6 @@ pub fn Hand.end_stroke(edit self) {
 // A finger or a pen only aims, and the Stroke button makes its stroke.
 pub fn only_aims(event: PointerEvent) -> Bool { event.touch or event.pen }
 
-// The second half of a double click isn't a stroke, and nor is a press that's dragged away.
-// On a Mac, a click with Control held is a right click.
-pub fn is_plain_click(event: PointerEvent) -> Bool {
-  is_on_pond = 0.0 <= event.x <= event.width and 0.0 <= event.y <= event.height
-  is_on_pond and event.click_count <= 1 and not event.ctrl
-}
-
 // Takes the hand to where the pond's canvas is pressed.
 pub fn Hand.press(edit self, event: PointerEvent, side: Int) {
   @point = point_at(event.x, event.y, event.width, side)
