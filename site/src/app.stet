@@ -10,8 +10,9 @@ import ./play/progress
 import ./play/session
 import ./play/travel
 import ./play/workshop_keys
-import ./views/controls { PaddlePicker, SpinPicker, Tools }
+import ./views/game_tools { GameTools }
 import ./views/help { Help }
+import ./views/pickers { PaddlePicker, SpinPicker }
 import ./views/pictures { Pictures }
 import ./views/pond_canvas { PondCanvas }
 import ./views/pond_list { PondList }
@@ -51,6 +52,8 @@ view Page() {
 }
 
 view Play() {
+  live paddle_sizes = session.game.puzzle.paddle_sizes()
+
   <title>"{session.level.name} · Eddies of Eddies"</title>
   <main>
     <PondCanvas/>
@@ -61,13 +64,19 @@ view Play() {
     <p class="advice">{session.level.advice}</p>
     <Pictures/>
     <div class="controls">
-      <PaddlePicker/>
+      <PaddlePicker
+        sizes={@paddle_sizes}
+        count_left={size => session.game.paddles_left(size)}
+        chosen={session.hand.paddle.size}
+        is_disabled={session.is_over}
+        on.choose={session.choose_size(value)}
+      />
       <SpinPicker
         chosen={session.hand.paddle.spin}
         is_disabled={session.is_over}
         on.choose={session.choose_spin(value)}
       />
-      <Tools/>
+      <GameTools/>
       <Status/>
       <p class="tip">
         "Click to stroke. Right-click or " <kbd>"S"</kbd> " switches the spin."

@@ -1,7 +1,7 @@
 // The moves of the draft's solution, any of which can be removed.
 import icons { Icon }
 import ../play/bench
-import ./controls { SpinIcon }
+import ./pickers { SpinIcon }
 
 pub view MoveList() {
   live count = bench.draft.moves.size

@@ -60,7 +60,10 @@
 }
 
 /* One of the colors and paddles is in hand. */
-.controls .picker button[aria-pressed="true"] { box-shadow: inset 0 0 0 2px var(--sunlight) }
+.controls .palette button[aria-pressed="true"],
+.controls :global([aria-label="Paddle"] button[aria-pressed="true"]) {
+  box-shadow: inset 0 0 0 2px var(--sunlight);
+}
 
 .tools .ready {
   background: var(--primary);

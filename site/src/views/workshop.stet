@@ -8,10 +8,10 @@ import ../play/bench
 import ../play/toolbox
 import ../play/travel
 import ../rules/picture { Color }
-import ./controls { SpinPicker }
 import ./easel_canvas { EaselCanvas }
 import ./mosaic { Mosaic }
 import ./move_list { MoveList }
+import ./pickers { PaddlePicker, SpinPicker }
 
 live advice = if toolbox.tool != :paddle {
   "Click or drag to paint the picture. Then pick a paddle, and add the strokes that solve it."
@@ -34,13 +34,19 @@ pub view Workshop() {
     <Start/>
     <div class="controls">
       <Palette/>
-      <PaddlePicker/>
+      <PaddlePicker
+        sizes={paddle_sizes}
+        count_left={_ => none}
+        chosen={if toolbox.tool == :paddle { toolbox.hand.paddle.size } else { none }}
+        is_disabled={bench.draft.strokes_left() == 0}
+        on.choose={toolbox.choose_size(value)}
+      />
       <SpinPicker
         chosen={toolbox.hand.paddle.spin}
         is_disabled={bench.draft.strokes_left() == 0}
         on.choose={toolbox.choose_spin(value)}
       />
-      <Tools/>
+      <DraftTools/>
       <div class="standing" class.solved={bench.flaw is none}>
         <p role="status">{bench.flaw?.message() else "This pond is ready to play."}</p>
         <button class="primary" disabled={bench.flaw is not none} on.click={travel.finish_draft()}>
@@ -150,25 +156,7 @@ view Palette() {
   </div>
 }
 
-view PaddlePicker() {
-  <div class="picker" role="group" aria-label="Paddle">
-    <span>"Paddle"</span>
-    <div class="segmented">
-      for size in paddle_sizes {
-        <button
-          aria-label="{size} by {size} paddle"
-          aria-pressed={toolbox.tool == :paddle and size == toolbox.hand.paddle.size}
-          disabled={bench.draft.strokes_left() == 0}
-          on.click={toolbox.choose_size(size)}
-        >
-          "{size}×{size}"
-        </button>
-      }
-    </div>
-  </div>
-}
-
-view Tools() {
+view DraftTools() {
   <div class="tools">
     <button
       class.ready={toolbox.aimed is not none and toolbox.hand.grip == :placed}
