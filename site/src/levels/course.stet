@@ -1,4 +1,4 @@
-// The numbered ponds, in the order that they teach the game.
+// The drawn ponds, in the order that they teach the game.
 import ../rules/game { Game, plays_through }
 import ./eddies
 import ./level { Level }
@@ -12,20 +12,20 @@ pub const levels: List<Level> = ripples.levels + eddies.levels + millrace.levels
 const are_playable: Bool = levels.all(level => plays_through(level.puzzle()))
 claim are_playable
 
-// The numbered pond that `game` has won, if any, when it's played at `place`.
+// The drawn pond that `game` has won, if any, when it's played at `place`.
 pub fn level_won_by(game: Game, place: Place) -> Level? {
-  // A made pond wins no numbered one, though it may be an exact copy.
-  claim if place is not :numbered(_) { result is none }
+  // A made pond wins no drawn one, though it may be an exact copy.
+  claim if place is not :drawn(_) { result is none }
 
   claim if result is some(level) {
     game.standing().is_won() and levels.has(level) and level.puzzle() == game.puzzle
   }
 
-  claim if result is none and place is :numbered(_) and game.standing().is_won() {
+  claim if result is none and place is :drawn(_) and game.standing().is_won() {
     every level in levels { level.puzzle() != game.puzzle }
   }
 
-  if place is not :numbered(_) or game.verdict() != :solved { return none }
+  if place is not :drawn(_) or game.verdict() != :solved { return none }
   levels.first_where(level => level.puzzle() == game.puzzle)
 }
 

@@ -1,6 +1,6 @@
 test "a place is read back from its code" (weather: Weather, seed: Seed) {
   expect Place.parse(Place.wild(weather, seed).code()) == :wild(weather, seed)
-  expect Place.parse(Place.numbered(15).code()) == :numbered(15)
+  expect Place.parse(Place.drawn(15).code()) == :drawn(15)
 }
 
 test "a damaged code names no place" {
@@ -10,7 +10,7 @@ test "a damaged code names no place" {
 
 test "links are spelled as they always have been" {
   (code, place) = each(
-    ("1", Place.numbered(1)),
+    ("1", Place.drawn(1)),
     ("breeze-0", Place.wild(:breeze, 0)),
     ("gust-4294967296", Place.wild(:gust, 4294967296)),
     ("storm-9223372036854775807", Place.wild(:storm, Int.max_value())),

@@ -11,23 +11,25 @@ import ./saving { forget, next_serial, save }
 data Kept { moves: List<Move>, serial: Int = 0 }
 Kept is Json { is_saved = true }
 
-// Made ponds count as wild ones here. Their codes hold all that they can differ in.
-const wild_limit = 20
-const wild_prefix = "eddies-moves/wild/"
+const wild_or_made_limit = 20
 
-// A drawn pond is saved by name, as it is when it's solved.
+// Browsers have made ponds' moves under this too, so it has to stay as it is.
+const wild_or_made_prefix = "eddies-moves/wild/"
+
+// A drawn pond is saved by name, as it is when it's solved. Any other is saved by its code, which
+// holds all that it can differ in.
 fn key_of(place: Place) -> Text {
-  claim result.starts_with(wild_prefix) == (place is not :numbered(_))
+  claim result.starts_with(wild_or_made_prefix) == (place is not :drawn(_))
 
   match place {
-    :numbered(_) => {
+    :drawn(_) => {
       key = "eddies-moves/drawn/{place.level().name}"
 
       // They part at the "d" of "drawn".
-      prove not key.starts_with(wild_prefix) by { differ_at(key, wild_prefix, 13) }
+      prove not key.starts_with(wild_or_made_prefix) by { differ_at(key, wild_or_made_prefix, 13) }
       key
     }
-    :wild(_, _) | :made(_) => "{wild_prefix}{place.code()}"
+    :wild(_, _) | :made(_) => "{wild_or_made_prefix}{place.code()}"
   }
 }
 
@@ -57,12 +59,14 @@ pub fn game_at(place: Place, puzzle: Puzzle) -> Game {
 // Only a change of moves may call this, since another tab may have saved the same pond.
 pub fn keep(place: Place, game: Game) {
   // No other pond can write or erase a drawn pond's moves.
-  claim before save(saved, _) { place is :numbered(_) or saved.starts_with(wild_prefix) }
-  claim before forget(erased) { place is :numbered(_) or erased.starts_with(wild_prefix) }
+  claim before save(saved, _) { place is :drawn(_) or saved.starts_with(wild_or_made_prefix) }
+  claim before forget(erased) {
+    place is :drawn(_) or erased.starts_with(wild_or_made_prefix)
+  }
 
   key = key_of(place)
   if game.moves.is_empty() or game.verdict() == :solved { return forget(key) }
-  others = if place is :numbered(_) { [] } else { wild_ponds_besides(key) }
+  others = if place is :drawn(_) { [] } else { wild_or_made_besides(key) }
   text =
     json.encode(Kept { moves: game.moves, serial: next_serial(others.map(other => other.serial)) })
   if save(key, text) {
@@ -76,11 +80,11 @@ pub fn keep(place: Place, game: Game) {
 data Entry { key: Text, serial: Int }
 
 // One that can't be read counts as the oldest.
-fn wild_ponds_besides(key: Str) -> List<Entry> {
-  claim every other in result { other.key.starts_with(wild_prefix) }
+fn wild_or_made_besides(key: Str) -> List<Entry> {
+  claim every other in result { other.key.starts_with(wild_or_made_prefix) }
 
   Storage.keys(:local)
-    .filter(other => other.starts_with(wild_prefix) and other != key)
+    .filter(other => other.starts_with(wild_or_made_prefix) and other != key)
     .map(other => Entry { key: other, serial: kept_under(other)?.serial else Int.min_value() })
 }
 
@@ -93,5 +97,5 @@ fn crowded_out(others: [Entry]) -> List<Entry> {
   }
 
   oldest_first = others.sorted_by(other => other.serial)
-  oldest_first[..max(others.size + 1 - wild_limit, 0)]
+  oldest_first[..max(others.size + 1 - wild_or_made_limit, 0)]
 }

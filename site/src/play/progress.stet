@@ -23,11 +23,16 @@ pub fn is_solved(level: Level) -> Bool { @saved.value.solved.has(level.name) }
 
 pub live solved_count = course.levels.count(level => is_solved(level))
 
-// The number of the first pond after `number` that's unsolved, going round to the start if need be.
-pub fn next_unsolved(number: Int) -> Int? {
-  count = course.levels.size
-  order = List.filled_by(count, step => (number + step) % count + 1)
-  order.first_where(other => not is_solved(course.levels[other - 1]))
+// The numbers of the ponds that are still to be solved, in order.
+live unsolved = List
+  .filled_by(course.levels.size, at => at + 1)
+  .filter(number => not is_solved(course.levels[number - 1]))
+
+pub live first_unsolved = @unsolved.first()
+
+// It goes round to the start if need be.
+pub fn next_unsolved_after(number: Int) -> Int? {
+  @unsolved.first_where(other => other > number) else @first_unsolved
 }
 
 // This saves even a pond that shows as solved, since its last save may have failed.

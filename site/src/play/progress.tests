@@ -93,3 +93,11 @@ test "saved progress that's damaged, or storage that's full, doesn't stop the ga
   tab.click("Next pond")
   expect tab.texts(css("main h2")) == ["Daisy"]
 }
+
+test "the next pond is the first unsolved one after this, though an earlier one is unsolved too" {
+  tab = open_pond("/?pond=6")
+  tab.store(:local, "eddies-progress", `{"solved": ["Duckling"]}`)
+  stroke_at(tab, 4, 0, 3)
+  tab.click("Next pond")
+  expect tab.address() == "/?pond=8"
+}

@@ -13,7 +13,7 @@ import ./paddle { Paddle }
 import ./progress
 import ./sound
 
-const first_place = Place.numbered(1)
+const first_place = Place.drawn(1)
 
 pub var place = first_place
 pub var game = kept.game_at(first_place, first_place.level().puzzle())

@@ -15,7 +15,7 @@ pub const workshop_link: Href = "?workshop"
 
 pub live is_in_workshop = router.query("workshop") is not none
 
-live first_unsolved = Place.numbered(progress.next_unsolved(0) else 1)
+live first_unsolved = Place.drawn(progress.first_unsolved else 1)
 
 // Where the workshop leads back to.
 pub live play_link = link_to(last_shown.place else @first_unsolved)
@@ -69,18 +69,17 @@ pub fn finish_draft() {
   router.push(link_to(:made(made)))
 }
 
-// Once all of the numbered ponds are solved, there's still wild water.
 pub fn go_to_next() {
   match session.place {
-    :numbered(number) => go_to_unsolved(number)
-    :made(_) => go_to_unsolved(0)
+    :drawn(number) => go_to_unsolved(progress.next_unsolved_after(number))
+    :made(_) => go_to_unsolved(progress.first_unsolved)
     :wild(weather, _) => go_wild(weather)
   }
 }
 
-fn go_to_unsolved(after: Int) {
-  next = progress.next_unsolved(after) else return go_wild(:gust)
-  router.push(link_to(:numbered(next)))
+// Once all of the drawn ponds are solved, there's still wild water.
+fn go_to_unsolved(unsolved: Int?) {
+  if unsolved is some(number) { router.push(link_to(:drawn(number))) } else { go_wild(:gust) }
 }
 
 pub action copy_link() {

@@ -50,7 +50,7 @@ pub view PondList(on.close) {
 
 // A pond's picture stays jumbled here until it has been solved.
 view PondLink(number: Int, on.choose) {
-  place = Place.numbered(number)
+  place = Place.drawn(number)
   level = place.level()
   is_solved = progress.is_solved(level)
 

@@ -28,7 +28,7 @@ fn standing() -> Text {
 }
 
 fn has_finished_course() -> Bool {
-  session.place is :numbered(_) and progress.next_unsolved(0) is none
+  session.place is :drawn(_) and progress.first_unsolved is none
 }
 
 fn misplaced_leaves() -> Text {
