@@ -2,6 +2,7 @@ import icons { Icon }
 import widgets/dialog
 import widgets/toasts
 import ./levels/course
+import ./play/address
 import ./play/bench
 import ./play/game_keys
 import ./play/mine
@@ -39,11 +40,11 @@ view Page() {
   <div
     class="millpond dark"
     on.keydown={
-      if travel.is_in_workshop { workshop_keys.press(event) } else { game_keys.press(event) }
+      if address.is_in_workshop { workshop_keys.press(event) } else { game_keys.press(event) }
     }
   >
     <Masthead/>
-    if travel.is_in_workshop { <Workshop/> } else { <Play/> }
+    if address.is_in_workshop { <Workshop/> } else { <Play/> }
     if @overlay == :ponds { <PondList on.close={@overlay = none}/> }
     if @overlay == :help { <Help on.close={@overlay = none}/> }
     <dialog.ConfirmDialog/>
@@ -58,7 +59,7 @@ view Play() {
   <main>
     <PondCanvas/>
     <hgroup>
-      <p class="caption">{session.place.caption()}</p>
+      <p class="caption">{address.place.caption()}</p>
       <h2 dir="auto">{session.level.name}</h2>
     </hgroup>
     <p class="advice">{session.level.advice}</p>
@@ -96,8 +97,8 @@ view Masthead() {
       <Icon name={icons.circle_help}/>
       <span class="wide-only">"How to play"</span>
     </button>
-    if travel.is_in_workshop {
-      <a class="button ghost" aria-label="Back to play" href={travel.play_link}>
+    if address.is_in_workshop {
+      <a class="button ghost" aria-label="Back to play" href={address.link_to(address.place)}>
         <Icon name={icons.arrow_left}/>
         <span class="wide-only">"Back to play"</span>
       </a>

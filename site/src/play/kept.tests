@@ -52,7 +52,6 @@ test "each pond keeps its own moves, as the last move, undo or restart left them
   expect status(tab) == two_waiting and tab.is_visible("3 by 3 paddle, 1 left")
 }
 
-// The page starts on pond 1, and opens any other.
 test "a lost game is kept, so that its last stroke can be undone" {
   set_time_limit(120s)
   tab = open_pond()

@@ -1,10 +1,12 @@
 // The game that's being played, and all that the player can do to it.
 import ../levels/course
-import ../levels/place { Place }
 import ../rules/game { Game, Verdict }
 import ../rules/hint { Hint, hint_for }
+import ../rules/picture { Picture }
+import ../rules/puzzle { Puzzle }
 import ../rules/water { Move }
 import ../rules/whirlpool { Spin, Whirlpool }
+import ./address
 import ./hand { Hand }
 import ./kept
 import ./layout { middle_of }
@@ -13,18 +15,18 @@ import ./paddle { Paddle }
 import ./progress
 import ./sound
 
-const first_place = Place.drawn(1)
+// This has no leaves and is never shown. It stands in until a pond is opened.
+const no_game = Game(Puzzle(Picture { rows: [] }, []))
 
-pub var place = first_place
-pub var game = kept.game_at(first_place, first_place.level().puzzle())
-pub var motion = Motion.after(@game.puzzle.start, @game.water().beats)
-pub var hand = Hand { paddle: first_paddle(@game) }
+pub var game = no_game
+pub var motion = Motion(no_game.puzzle.start)
+pub var hand = Hand { paddle: Paddle { size: 3 } }
 pub var seconds_since_win = 0.0
 
 // The hint that was asked for, until the game next changes.
 pub var hint: Hint? = none
 
-pub live level = @place.level()
+pub live level = address.place.level()
 pub live water = @game.water()
 pub live is_at_rest = @motion.has_reached(@water.beats)
 
@@ -45,15 +47,18 @@ tested claim if @is_at_rest {
 }
 
 // The game is on the pond that's named, and the paddle in hand is one that can still be used.
-tested claim @game.puzzle == @level.puzzle()
+tested claim address.is_in_workshop or @game.puzzle == @level.puzzle()
 tested claim @is_over or @sizes_left.has(@hand.paddle.size)
 
 // A hint is never left over from an earlier move.
 tested claim if @hint is some(:play(move)) { @game.allows(move) }
 
-pub fn open(place: Place) {
-  @place = place
-  @game = kept.game_at(place, @level.puzzle())
+// Coming from the workshop opens a pond afresh, even if it's the one that was last on show.
+task open_pond {
+  run while not address.is_in_workshop
+  restart on address.place
+
+  @game = kept.game_at(address.place, @level.puzzle())
   @motion = Motion.after(@game.puzzle.start, @water.beats)
   @hand = Hand { paddle: first_paddle(@game) }
   @hint = none
@@ -119,8 +124,8 @@ pub fn swap() {
 fn follow_up_move() {
   sound.wake()
   @hint = none
-  kept.keep(@place, @game)
-  if course.level_won_by(@game, @place) is some(won) { progress.record_solved(won) }
+  kept.keep(address.place, @game)
+  if course.level_won_by(@game, address.place) is some(won) { progress.record_solved(won) }
 }
 
 // Hands back the paddle of the stroke that's undone, since that's the one to try again with.
@@ -129,14 +134,14 @@ pub fn undo() {
   last = @game.moves.last() else return
   if last is :stroke(undone) { choose_size(undone.size) }
   @game.undo()
-  kept.keep(@place, @game)
+  kept.keep(address.place, @game)
 }
 
 pub fn restart() {
   @hint = none
   if @game.moves.is_empty() { return }
   @game.restart()
-  kept.keep(@place, @game)
+  kept.keep(address.place, @game)
 }
 
 // A stroke that's hinted at is also lined up, so that it only has to be confirmed.

@@ -1,6 +1,7 @@
 import test_tabs { wait }
 import ../helpers {
-  aim_at, calm, jumbled_heart, let_water_rest, lost, open_pond, painted_leaves, status, stroke_at,
+  aim_at, calm, jumbled_heart, let_water_rest, lost, open_pond, painted_leaves, status,
+  status_after, stroke_at,
 }
 
 with test_tabs
@@ -36,4 +37,15 @@ test "a paddle that's used up gives way to the next, and Undo hands it back" {
   expect tab.attribute("3 by 3 paddle, 1 left", "aria-pressed") == "true"
   tab.click("Undo")
   expect tab.attribute("4 by 4 paddle, 1 left", "aria-pressed") == "true"
+}
+
+test "a hint goes when the game is restarted, and when another pond is opened" {
+  tab = open_pond("/?pond=4")
+  stroke_at(tab, 3, 4, 4)
+  tab.click("Hint")
+  expect status_after(tab, "Restart") == calm(12)
+  tab.click("Hint")
+  tab.click("Ponds")
+  tab.click("1. Heart")
+  expect status(tab) == calm(4)
 }

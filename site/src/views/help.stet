@@ -1,8 +1,8 @@
 import widgets/dialog
 import widgets/shortcuts
+import ../play/address
 import ../play/game_keys
 import ../play/layout { middle_of }
-import ../play/travel
 import ../play/workshop_keys
 import ../rules/water { Beat, Water }
 import ../rules/whirlpool { Whirlpool }
@@ -32,7 +32,7 @@ pub view Help(on.close) {
         "The numbers on the water show the order, and mark two opposite corners of each square."
       </li>
       <li><b>"Drift"</b> " lets the eddies turn without a stroke, and it's free."</li>
-      if not travel.is_in_workshop {
+      if not address.is_in_workshop {
         <li>
           <b>"Swap"</b>
           " exchanges your last two moves, if they could have been made in the other order."
@@ -49,7 +49,7 @@ pub view Help(on.close) {
         " shows where the leaves would settle. A good stroke " "usually clears crosses from it."
       </li>
     </ul>
-    if travel.is_in_workshop {
+    if address.is_in_workshop {
       <p class="muted">
         "In the workshop, pick a color to paint with, or a paddle to add a stroke. With a finger, tap "
         "to aim the paddle and then press Stroke. With the keyboard, the arrows aim and Enter places."

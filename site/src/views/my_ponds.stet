@@ -2,6 +2,7 @@ import icons { Icon }
 import storage
 import widgets/dialog
 import ../levels/made { Made }
+import ../play/address
 import ../play/bench
 import ../play/mine
 import ../play/travel
@@ -40,8 +41,8 @@ pub view MyPonds(on.choose) {
       name = made.draft.name
       <li>
         <a
-          href={travel.link_to(:made(made))}
-          aria-current={if travel.is_showing(:made(made)) { "page" }}
+          href={address.link_to(:made(made))}
+          aria-current={if address.is_showing(:made(made)) { "page" }}
           on.click={on.choose()}
         >
           <Mosaic picture={made.draft.picture} label=""/>

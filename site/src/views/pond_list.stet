@@ -3,6 +3,7 @@ import widgets/dialog
 import ../levels/course
 import ../levels/place { Place }
 import ../levels/wild { Weather }
+import ../play/address
 import ../play/progress
 import ../play/travel
 import ./dialog_header { DialogHeader }
@@ -16,7 +17,7 @@ pub view PondList(on.close) {
       <p class="muted">
         "{progress.solved_count} of {course.levels.size} solved. Play them in any order."
       </p>
-      <a class="button primary" href={travel.workshop_link} on.click={on.close()}>
+      <a class="button primary" href={address.workshop_link} on.click={on.close()}>
         <Icon name={icons.paintbrush}/>
         "Make a pond"
       </a>
@@ -55,9 +56,9 @@ view PondLink(number: Int, on.choose) {
   is_solved = progress.is_solved(level)
 
   <a
-    href={travel.link_to(place)}
+    href={address.link_to(place)}
     aria-label="{number}. {level.name}{if is_solved { ", solved" } else { "" }}"
-    aria-current={if travel.is_showing(place) { "page" }}
+    aria-current={if address.is_showing(place) { "page" }}
     class.solved={is_solved}
     on.click={on.choose()}
   >

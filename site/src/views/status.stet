@@ -1,4 +1,5 @@
 // Says how the game stands, and offers the natural thing to do next.
+import ../play/address
 import ../play/progress
 import ../play/session
 import ../play/travel
@@ -28,7 +29,7 @@ fn standing() -> Text {
 }
 
 fn has_finished_course() -> Bool {
-  session.place is :drawn(_) and progress.first_unsolved is none
+  address.place is :drawn(_) and progress.first_unsolved is none
 }
 
 fn misplaced_leaves() -> Text {

@@ -37,17 +37,6 @@ test "after a bad stroke the hint says to undo, and goes once that's done" {
   expect status_after(tab, "Undo") == calm(12)
 }
 
-test "a hint goes when the game is restarted, and when another pond is opened" {
-  tab = open_pond("/?pond=4")
-  stroke_at(tab, 3, 4, 4)
-  tab.click("Hint")
-  expect status_after(tab, "Restart") == calm(12)
-  tab.click("Hint")
-  tab.click("Ponds")
-  tab.click("1. Heart")
-  expect status(tab) == calm(4)
-}
-
 test "late in a game, drifting is free for as long as an eddy is left" {
   tab = open_pond("/?pond=15")
   tab.set_reduced_motion(true)
