@@ -1,8 +1,9 @@
 // Tries every crowd that a game can have, with every aim, and checks that each whirlpool gets both
 // of its numbers. It takes some minutes: `stet build slow/crowds.stet && tmp/crowds`.
 import parallel
-import /site/src/paint/outlines { Outline, Tag, outlines_of, tags_of }
+import /site/src/paint/outlines { Outline, outlines_of }
 import /site/src/paint/swirls { inset_of }
+import /site/src/paint/tags { Tag, tags_of }
 import /site/src/play/layout { middle_of }
 import /site/src/rules/water { Beat, Move, Water }
 import /site/src/rules/whirlpool { Spin, Whirlpool }
@@ -43,7 +44,7 @@ fn crowds() -> List<List<Whirlpool>> {
 
 fn is_in_its_half(tag: Tag) -> Bool {
   middle = middle_of(tag.square)
-  tag.way * (tag.middle.x - middle.x + tag.middle.y - middle.y) > -0.000001
+  tag.corner.outward * (tag.middle.x - middle.x + tag.middle.y - middle.y) > -0.000001
 }
 
 // A number's value and a stroke's spin have no say in where it goes.

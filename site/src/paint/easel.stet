@@ -7,9 +7,10 @@ import ../rules/water { Move }
 import ../rules/whirlpool { Cell, Whirlpool }
 import ./leaves { paint_leaf }
 import ./millpond
-import ./outlines { outlines_of, tags_of }
+import ./outlines { Outline, outlines_of }
 import ./sprites { leaf_sprites }
 import ./swirls
+import ./tags { tags_of }
 
 // `moves` are those to mark on the picture.
 pub data Easel { picture: Picture, moves: List<Move>, brushed: Cell?, aimed: Whirlpool?, time: F64 }
@@ -25,17 +26,21 @@ pub fn Easel.paint(self, pen: CanvasRenderingContext2D) {
   if @aimed is some(stroke) { swirls.paint_aim(pen, stroke, @time) }
 }
 
-// Each stroke has the number that it has in the list of moves.
 fn Easel.paint_moves(self, pen: CanvasRenderingContext2D) {
+  numbered = numbered_outlines(@moves)
+  for (_, outline) in numbered { swirls.paint_outline(pen, outline, @time) }
+  swirls.paint_tags(pen, tags_of(numbered))
+}
+
+// Each stroke has the number that it has in the list of moves.
+fn numbered_outlines(moves: [Move]) -> List<(Int, Outline)> {
   var strokes = List<Whirlpool>(), numbers = List<Int>()
-  for at, move in @moves {
+  for at, move in moves {
     :stroke(stroke) = move else continue
     strokes.push(stroke)
     numbers.push(at + 1)
   }
 
   outlines = outlines_of(strokes)
-  for outline in outlines { swirls.paint_outline(pen, outline, @time) }
-  numbered = List.filled_by(outlines.size, at => (numbers[at], outlines[at]))
-  swirls.paint_tags(pen, tags_of(numbered))
+  List.filled_by(outlines.size, at => (numbers[at], outlines[at]))
 }

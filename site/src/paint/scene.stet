@@ -8,10 +8,11 @@ import ../rules/whirlpool { Whirlpool }
 import ./celebration
 import ./leaves { paint_leaf }
 import ./millpond
-import ./outlines { Outline, Tag, outlines_of, tags_of }
+import ./outlines { Outline, outlines_of }
 import ./species { species_of }
 import ./sprites { leaf_sprites }
 import ./swirls
+import ./tags { Tag, tags_of }
 
 // `time` is in seconds, and only moves what's there for show.
 pub data Scene {
@@ -85,17 +86,16 @@ fn Scene.eddy_outlines(self) -> List<Outline> { outlines_of(Beat(@motion.waiting
 
 // Numbers the next move's whirlpools in the order that they'll act, unless there's only a stroke.
 fn Scene.order_tags(self, eddies: [Outline]) -> List<Tag> {
-  // A stroke is the youngest, so it acts after the eddies of its own size.
-  before_stroke = eddies.count(eddy => eddy.square.size >= (@aimed?.size else 0))
-  var numbered = List<(Int, Outline)>()
-  for at, eddy in eddies {
-    numbered.push((if at < before_stroke { at + 1 } else { at + 2 }, eddy))
-  }
+  if eddies.is_empty() { return [] }
+  stroke = @aimed else return tags_of(List.filled_by(eddies.size, at => (at + 1, eddies[at])))
+  turns = Beat(@motion.waiting(), :stroke(stroke)).turns
+  var numbers = List.filled_by(turns.size, at => at + 1)
 
-  if @aimed is some(stroke) and not eddies.is_empty() {
-    outline = Outline { square: stroke, tint: "white", inset: swirls.inset_of(stroke) }
-    numbered.push((before_stroke + 1, outline))
-  }
+  // An eddy that's just like the stroke is older, so the stroke is the last of them.
+  stroke_at = turns.find_last_where(turn => turn == stroke) else panic("a stroke has a turn")
+  stroke_number = numbers.remove(stroke_at)
 
-  tags_of(numbered)
+  // The eddies have first choice of place.
+  aim = Outline { square: stroke, tint: "white", inset: swirls.inset_of(stroke) }
+  tags_of(List.filled_by(eddies.size, at => (numbers[at], eddies[at])) + [(stroke_number, aim)])
 }

@@ -9,12 +9,11 @@ import ../levels/level { clockwise }
 import ../rules/helpers as strokes { whirl }
 import ../rules/water { Move, Water }
 import ../rules/whirlpool { Cell, Spin }
+import ./helpers as paints { cells_of, foam, pink }
 
 with test_tabs
 
 const white = TestColor { r: 255, g: 255, b: 255 }
-const foam = TestColor { r: 184, g: 241, b: 245 }
-const pink = TestColor { r: 255, g: 158, b: 210 }
 
 test "the square under the mouse is outlined, until the mouse leaves" {
   tab = open_pond()
@@ -100,18 +99,14 @@ test "the numbers put an aimed stroke after eddies of its size, and before small
   expect numbered_cells(scene) == [(1, 3, 3), (1, 6, 6), (2, 0, 0), (2, 2, 2), (3, 1, 1), (3, 3, 3)]
 }
 
-// Each number that's shown, with the column and row that it's in.
-fn numbered_cells(scene: Scene) -> List<(Int, Int, Int)> {
+test "an aimed stroke is numbered after an eddy that's just like it" {
+  scene = scene_after([clockwise(4, 0, 0)], whirl(:counterclockwise, 3, 0, 0))
   tags = scene.order_tags(scene.eddy_outlines())
-  tags
-    .map(
-      tag => (
-        tag.number,
-        tag.middle.x.floor().to_int() else -1,
-        tag.middle.y.floor().to_int() else -1,
-      )
-    )
-    .sorted()
+  expect tags.filter(tag => tag.tint == "white").map(tag => tag.number) == [3, 3]
+}
+
+fn numbered_cells(scene: Scene) -> List<(Int, Int, Int)> {
+  cells_of(scene.order_tags(scene.eddy_outlines()))
 }
 
 fn scene_after(moves: [Move], aimed: Whirlpool?) -> Scene {

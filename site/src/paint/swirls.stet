@@ -4,8 +4,9 @@ import math { tau }
 import ../play/layout { middle_of }
 import ../play/motion { Turn }
 import ../rules/whirlpool { Cell, Whirlpool }
-import ./outlines { Outline, Tag, tag_width }
+import ./outlines { Outline }
 import ./sprites { angle_of }
+import ./tags { Tag, tag_width }
 
 const foam = "#b8f1f5"
 const sunlight = "#ffc53d"
@@ -103,7 +104,7 @@ pub fn paint_foam(pen: CanvasRenderingContext2D, turn: Turn) {
 // one may reach as far as the next disk.
 pub fn paint_tags(pen: CanvasRenderingContext2D, tags: [Tag]) {
   for tag in tags {
-    reach = tag.way * tag_width / 2.0
+    reach = tag.corner.outward * tag_width / 2.0
     pen.fill_style = tag.tint
     pen.fill_rect(tag.middle.x, tag.middle.y, reach, reach)
   }

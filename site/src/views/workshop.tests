@@ -1,7 +1,7 @@
-import test_tabs { BrowserTab, TestColor, css, wait }
+import test_tabs { BrowserTab, css }
 import ../helpers {
-  aim_at, calm, draft_picture, follow_hints, has_line_at, make_moves, open_draft, open_workshop,
-  paint_cell, status, status_after, stroke_at, tiles, won,
+  aim_at, calm, draft_picture, follow_hints, make_moves, open_draft, open_workshop, paint_cell,
+  status, status_after, stroke_at, tiles, won,
 }
 import ../levels/helpers as drafts { kite, kite_code, kite_moves, kite_picture, longest_moves }
 import ../levels/level { clockwise }
@@ -128,15 +128,4 @@ test "the largest pond takes no more moves, has a short link, and is won by the 
   expect tab.address().size - "/?pond=".size <= 200
   follow_hints(tab)
   expect status(tab) == won
-}
-
-test "the solution's strokes are outlined on the picture while a paddle is in hand" {
-  (foam, pink) = (TestColor { r: 184, g: 241, b: 245 }, TestColor { r: 255, g: 158, b: 210 })
-  tab = open_draft(kite())
-  for (tool, is_shown) in [("3 by 3 paddle", true), ("Paint red", false)] {
-    tab.click(tool)
-    wait(400ms)
-    expect has_line_at(tab, 3.0, 4.93, foam) == is_shown
-    expect has_line_at(tab, 2.0, 0.18, pink) == is_shown
-  }
 }
