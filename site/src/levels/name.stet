@@ -28,21 +28,40 @@ pub fn Field.fitted(self, name: Str) -> Field {
   }
 
   if Name.of(@text()) is not none { return self }
+  change = @change_from(name)
+  Field { before: change.kept_start + change.added_that_fits(), after: change.kept_end }
+}
 
-  // An input method may leave the caret inside the new text, so not all that's after it is old.
-  after = name.common_suffix(@after)
-  head = @before + @after[..@after.size - after.size]
-  rest = name[..name.size - after.size]
-  before = rest.common_prefix(head)
-  added = head[before.size..]
-  prove if name.ends_with(@after) { after == @after and head == @before }
-  prove every start in 0..=min(rest.size, head.size) {
-    if rest.is_boundary(start) and rest.bytes[..start] == head.bytes[..start] {
-      start <= before.size
+// A field's text in three parts. The name already had the first and the last.
+data Change { kept_start: Text, added: Text, kept_end: Text }
+
+// An input method may leave the caret inside the new text, so not all that's after it need be old.
+fn Field.change_from(self, name: Str) -> Change {
+  kept_end = name.common_suffix(@after)
+
+  // These are the name and the field's text, each without that end.
+  old_front = name[..name.size - kept_end.size]
+  new_front = @before + @after[..@after.size - kept_end.size]
+  kept_start = old_front.common_prefix(new_front)
+  prove if name.ends_with(@after) { kept_end == @after and new_front == @before }
+  prove every start in 0..=min(old_front.size, new_front.size) {
+    if old_front.is_boundary(start) and old_front.bytes[..start] == new_front.bytes[..start] {
+      start <= kept_start.size
     }
   }
 
-  // The x has the new text's last spaces counted, so that a cut leaves none hanging past the limit.
-  excess = unicode.trim("{head}x{after}").char_count() - 1 - longest_name
-  Field { before: before + added.first_chars(added.char_count() - excess), after }
+  Change { kept_start, added: new_front[kept_start.size..], kept_end }
 }
+
+// Spaces at the name's two ends take no room. Those at the end of the new text always do, so that a
+// cut leaves none hanging past the limit.
+fn Change.added_that_fits(self) -> Str {
+  front = @kept_start + @added
+  (_, counted_front) = unicode.split_prefix_where(front, is_trimmed_off)
+  (counted_end, _) = unicode.split_suffix_where(@kept_end, is_trimmed_off)
+  excess = counted_front.char_count() + counted_end.char_count() - longest_name
+  @added.first_chars(@added.char_count() - excess)
+}
+
+// What `unicode.trim` takes off: any space, and the byte order mark.
+fn is_trimmed_off(char: Char) -> Bool { char.is_space() or char == '\u{feff}' }

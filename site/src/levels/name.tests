@@ -1,6 +1,16 @@
 fn fits(text: Str) -> Bool { unicode.trim(text).char_count() <= 20 }
 
-const pieces: List<Text> = ["a", "b", " ", "\u{3000}", "🍁", "e\u{301}", "mill", "aaaaa"]
+const pieces: List<Text> = [
+  "a",
+  "b",
+  " ",
+  "\u{3000}",
+  "\u{feff}",
+  "🍁",
+  "e\u{301}",
+  "mill",
+  "aaaaa",
+]
 
 fn spelled(picks: [u8]) -> Text { picks.map(pick => pieces[Int(pick) % pieces.size]).join("") }
 
@@ -46,4 +56,11 @@ test "new text is cut at its end, though an input method has left the caret insi
 test "whatever an edit leaves in the field, it's made to fit" (parts: [List<u8>; 3]) {
   name = Name.of(spelled(parts[0])) else return
   expect fits(Field { before: spelled(parts[1]), after: spelled(parts[2]) }.fitted(name).text())
+}
+
+test "the characters that take no room at a name's ends are those that trimming takes off" {
+  for code in 0..0x10000 {
+    char = Char.of(code) else continue
+    expect is_trimmed_off(char) == unicode.trim("{char}").is_empty()
+  }
 }

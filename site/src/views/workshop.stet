@@ -71,19 +71,21 @@ pub view Workshop() {
 
 // The field's own `maxlength` would count an emoji twice, and the spaces that are trimmed too.
 view NameField() {
-  // If the field held a Name, it would keep text that's too long from the handler.
-  live typed: Text = bench.draft.name
+  // `on.input` only hears of text that the value's type can hold. A Name can't hold text that's too
+  // long, which is just what has to be cut, so the value is a Text.
+  live name_as_text: Text = bench.draft.name
 
-  // If the last edit was cut short, this is the text up to the end of what went in.
-  var before_cut: Text? = none
+  // After a cut, the caret belongs just after this text. Otherwise the browser has it right.
+  var text_before_caret: Text? = none
 
-  fn place_caret() { Window.place_caret("name", @before_cut else return) }
+  fn place_caret() { Window.place_caret("name", @text_before_caret else return) }
 
   fn take_edit(text: Str, event: TextEvent) {
     (_, caret) = event.selection else panic("a text field has a selection")
-    field = Field { before: text[..caret], after: text[caret..] }.fitted(bench.draft.name)
-    bench.rename(field.text())
-    @before_cut = if field.text() != text { field.before } else { none }
+    fitted = Field { before: text[..caret], after: text[caret..] }.fitted(bench.draft.name)
+    bench.rename(fitted.text())
+    was_cut = fitted.text() != text
+    @text_before_caret = if was_cut { fitted.before } else { none }
 
     // An input method keeps its text and its caret until it's done.
     if not event.is_composing { place_caret() }
@@ -95,7 +97,7 @@ view NameField() {
     placeholder="Untitled"
     dir="auto"
     autocomplete="off"
-    value={@typed}
+    value={@name_as_text}
     on.input={take_edit(value, event)}
     on.compositionend={place_caret()}
   />
