@@ -1,5 +1,5 @@
 import json
-import test_tabs { BrowserTab, css, role }
+import test_tabs { css, role }
 import ../helpers {
   aim_at, draft_picture, open_draft, open_workshop, paint_cell, press_all, topped, warning,
 }
@@ -66,44 +66,6 @@ test "Undo takes back a change of size or a Clear, and otherwise leaves the name
   expect draft_picture(tab, side: 8) == topped(".......R", side: 8) and tab.value("Name") == "Dot"
   tab.click("Undo")
   expect draft_picture(tab, side: 8) == topped("", side: 8) and tab.value("Name") == "Dot"
-}
-
-test "the name's field takes twenty code points and no more" {
-  tab = open_workshop()
-  for count in [20, 21] {
-    tab.type("Name", "🍁".repeat(count))
-    expect tab.value("Name") == "🍁".repeat(20)
-  }
-}
-
-const mill = "The old mill at dusk"
-
-// Selects `count` characters of the name, after its first `from`.
-fn select_in_name(tab: BrowserTab, from: Int, count: Int) {
-  tab.press_in("Name", "home")
-  for _ in 0..from { tab.press("right") }
-  for _ in 0..count { tab.press("shift+right") }
-}
-
-test "typing or pasting into a full name takes only the letters that were selected" {
-  set_time_limit(120s)
-  tab = open_workshop()
-  tab.type("Name", mill)
-  select_in_name(tab, 0, 0)
-  press_all(tab, "M y")
-  expect tab.value("Name") == mill
-  tab.reload()
-  expect tab.value("Name") == mill
-  select_in_name(tab, 4, 3)
-  tab.paste("Name", "ancient")
-  expect tab.value("Name") == "The anc mill at dusk"
-
-  // The caret is just after what went in.
-  tab.press("backspace")
-  expect tab.value("Name") == "The an mill at dusk"
-  tab.press("ctrl+a")
-  tab.paste("Name", "The old mill at dusk in winter")
-  expect tab.value("Name") == mill
 }
 
 test "the draft outlasts a reload, and opens blank if it can't be read" {

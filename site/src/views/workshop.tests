@@ -1,7 +1,7 @@
 import test_tabs { BrowserTab, css }
 import ../helpers {
   aim_at, calm, draft_picture, follow_hints, make_moves, open_draft, open_workshop, paint_cell,
-  status, status_after, stroke_at, tiles, won,
+  press_all, status, status_after, stroke_at, tiles, won,
 }
 import ../levels/helpers as drafts { kite, kite_code, kite_moves, kite_picture, longest_moves }
 import ../levels/level { clockwise }
@@ -128,4 +128,42 @@ test "the largest pond takes no more moves, has a short link, and is won by the 
   expect tab.address().size - "/?pond=".size <= 200
   follow_hints(tab)
   expect status(tab) == won
+}
+
+test "the name's field takes twenty code points and no more" {
+  tab = open_workshop()
+  for count in [20, 21] {
+    tab.type("Name", "🍁".repeat(count))
+    expect tab.value("Name") == "🍁".repeat(20)
+  }
+}
+
+const mill = "The old mill at dusk"
+
+// Selects `count` characters of the name, after its first `from`.
+fn select_in_name(tab: BrowserTab, from: Int, count: Int) {
+  tab.press_in("Name", "home")
+  for _ in 0..from { tab.press("right") }
+  for _ in 0..count { tab.press("shift+right") }
+}
+
+test "typing or pasting into a full name takes only the letters that were selected" {
+  set_time_limit(120s)
+  tab = open_workshop()
+  tab.type("Name", mill)
+  select_in_name(tab, 0, 0)
+  press_all(tab, "M y")
+  expect tab.value("Name") == mill
+  tab.reload()
+  expect tab.value("Name") == mill
+  select_in_name(tab, 4, 3)
+  tab.paste("Name", "ancient")
+  expect tab.value("Name") == "The anc mill at dusk"
+
+  // The caret is just after what went in.
+  tab.press("backspace")
+  expect tab.value("Name") == "The an mill at dusk"
+  tab.press("ctrl+a")
+  tab.paste("Name", "The old mill at dusk in winter")
+  expect tab.value("Name") == mill
 }
