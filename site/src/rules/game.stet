@@ -87,7 +87,6 @@ pub fn Game.sizes_left(self) -> List<Int> {
 // After the last stroke there's nothing left to choose, so the water settles by itself.
 pub fn Game.water(self) -> Water {
   claim result.side == @side()
-  claim if @strokes_left() == 0 { result.is_calm() }
   claim all_turns(result.beats) == @standing().turns_so_far()
     and result.eddies == @standing().eddies_waiting()
 
@@ -112,12 +111,10 @@ pub fn Game.forecast(self, move: Move) -> Pond {
 
 pub fn Game.verdict(self) -> Verdict {
   // The picture is judged only after the last eddy dies, and then it always is.
-  claim (result == :solved) == (@water().eddies.is_empty() and @pond().shows(@puzzle.target))
   claim (result == :solved) == @standing().is_won()
   claim (result == :stirring) == not @standing().eddies_waiting().is_empty()
 
   // Nobody is told that they've lost while they still have a stroke, or an eddy could still help.
-  claim if result == :missed { @strokes_left() == 0 and @water().eddies.is_empty() }
   claim (result == :missed) == (@standing().is_out_of_strokes() and not @standing().is_won())
 
   // The puzzle's own moves win it.

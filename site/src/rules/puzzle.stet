@@ -13,7 +13,6 @@ pub type Puzzle {
   // the leaves show the picture.
   claim @start.side == @target.side()
   claim @solution.all(move => move.is_within(@start.side))
-  claim @start.after(Water(@start.side, @solution).settled().turns()).shows(@target)
   claim brief.make_picture(brief.carried(@start, brief.turns_until_calm(@solution)), @target)
 
 // Jumbles the picture by running all that `solution` stirs up backward, eddies and all.

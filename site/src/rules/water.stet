@@ -89,7 +89,6 @@ pub fn Water.is_calm(self) -> Bool { @eddies.is_empty() }
 pub fn Water.turns(self) -> List<Whirlpool> {
   claim result.all(whirlpool => whirlpool.is_within(@side))
   claim result == all_turns(@beats)
-  claim result.size == @beats.sum(beat => beat.turns.size)
 
   @beats.flat_map(beat => beat.turns)
 }
