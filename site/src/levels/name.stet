@@ -37,6 +37,11 @@ data Change { kept_start: Text, added: Text, kept_end: Text }
 
 // An input method may leave the caret inside the new text, so not all that's after it need be old.
 fn Field.change_from(self, name: Str) -> Change {
+  // If the caret is just after the new text, that's where the change ends.
+  claim if name.ends_with(@after) {
+    result.kept_end == @after and result.kept_start + result.added == @before
+  }
+
   kept_end = name.common_suffix(@after)
 
   // These are the name and the field's text, each without that end.
